@@ -1,0 +1,182 @@
+// Compares what the learner did with what was asked, and finds the words that they misunderstood.
+import ./instruction { Instruction }
+import ./scene { Placed, Scene, spot_for }
+import ./words { Number, Word, adjective_for }
+
+// The instruction is carried out when its place holds just what it asks for. It doesn't matter
+// which pieces those are, which side of the landmark they're on, or what lies anywhere else.
+pub fn accepts(instruction: Instruction, arrangement: [Placed]) -> Bool {
+  spec right = arrangement.count(placed => is_right(instruction, placed))
+  spec has_intruder = arrangement.any(placed => {
+    placed.spot.fits(instruction) and not placed.piece.fits(instruction)
+  })
+
+  claim result == (not has_intruder and is_enough(instruction, right))
+
+  delivered = delivered_for(instruction, arrangement)
+  prove every placed in arrangement {
+    is_right(instruction, placed)
+      == (placed.piece.fits(instruction) and placed.spot.fits(instruction))
+  } by {
+    fits_by_words(instruction, placed)
+  }
+
+  proof if not has_intruder {
+    count_same(arrangement, it => is_right(instruction, it), it => it.spot.fits(instruction))
+  }
+
+  delivered.all(placed => placed.piece.fits(instruction)) and is_enough(instruction, delivered.size)
+}
+
+fn delivered_for(instruction: Instruction, arrangement: [Placed]) -> List<Placed> {
+  arrangement.filter(placed => placed.spot.fits(instruction))
+}
+
+fn is_enough(instruction: Instruction, count: Size) -> Bool {
+  if instruction.number is some(number) { count == number.value } else { count >= 1 }
+}
+
+// Whether a piece is what the instruction asks for, and where. This goes by the words themselves,
+// so it checks the two `fits` methods that the judge uses.
+spec fn is_right(instruction: Instruction, placed: Placed) -> Bool {
+  every word: Word {
+    if instruction.has(word) { agrees(placed, word) }
+  }
+}
+
+proof fn fits_by_words(instruction: Instruction, placed: Placed) {
+  claim is_right(instruction, placed)
+    == (placed.piece.fits(instruction) and placed.spot.fits(instruction))
+
+  if is_right(instruction, placed) {
+    prove agrees(placed, :thing(instruction.thing))
+    if instruction.size is some(size) { prove agrees(placed, :size(size)) }
+    if instruction.relation is some(relation) { prove agrees(placed, :relation(relation)) }
+    if instruction.landmark is some(landmark) { prove agrees(placed, :landmark(landmark)) }
+  }
+}
+
+// One way to carry out the instruction.
+pub fn solution(instruction: Instruction, scene: Scene) -> List<Placed> {
+  proved require scene.allows(instruction)
+  claim scene.can_hold(result) and accepts(instruction, result)
+
+  piece = scene.stock.first_where(it => it.fits(instruction)) else panic("the scene allows it")
+  List.filled(instruction.fewest(), Placed { piece, spot: spot_for(instruction) })
+}
+
+// A decoy really is a wrong alternative: it can be acted on, and whoever does so is refused.
+pub proof fn decoys_are_wrong(scene: Scene, instruction: Instruction, word: Word, decoy: Word) {
+  require instruction.makes_sense() and scene.is_decoy(instruction, word, decoy)
+
+  spec misled = solution(instruction.swap_in(decoy), scene)
+  claim scene.can_hold(misled) and not accepts(instruction, misled)
+}
+
+// No single piece can disagree with a number or a helper word.
+fn agrees(placed: Placed, word: Word) -> Bool {
+  match word {
+    :size(size) => placed.piece.scale == size.scale
+    :thing(thing) => placed.piece.thing == thing
+    :relation(relation) => placed.spot is :by(_, patch) and patch.relation == relation
+    :landmark(landmark) => placed.spot is :by(beside, _) and beside == landmark
+    :number(_) | :put | :the => true
+  }
+}
+
+// Whether these pieces are just as `word` says.
+pub fn bears_out(pieces: [Placed], word: Word) -> Bool {
+  if word is :number(number) {
+    pieces.size == number.value
+  } else {
+    pieces.all(placed => agrees(placed, word))
+  }
+}
+
+// `taken_for` is the word that describes what the learner did, if the course has one.
+pub data Mistake { word: Word, taken_for: Word? }
+
+pub fn mistakes(instruction: Instruction, arrangement: [Placed]) -> List<Mistake> {
+  // Each wrong answer names a word, and no right answer does.
+  claim result.is_empty() == (arrangement.is_empty() or accepts(instruction, arrangement))
+
+  // Nobody is blamed for a word that wasn't said, or for one that all their pieces agree with.
+  claim every mistake in result { instruction.has(mistake.word) and mistake.word.is_scored() }
+  claim every mistake in result {
+    mistake.word is :number(_) or not bears_out(arrangement, mistake.word)
+  }
+
+  if arrangement.is_empty() { return [] }
+  answer = answer_in(instruction, arrangement)
+  proof refusal_has_a_reason(instruction, arrangement)
+  instruction.words()
+    .filter(word => is_misread(instruction, answer, word))
+    .map(word => Mistake { word, taken_for: word_shown(answer, word) })
+}
+
+proof fn refusal_has_a_reason(instruction: Instruction, arrangement: [Placed]) {
+  require not arrangement.is_empty()
+
+  spec answer = answer_in(instruction, arrangement)
+  claim accepts(instruction, arrangement) == every word: Word {
+    not (instruction.has(word) and is_misread(instruction, answer, word))
+  }
+
+  if answer.all(placed => placed.piece.fits(instruction)) {
+    filter_all(answer, placed => placed.piece.fits(instruction))
+  }
+
+  if arrangement.all(placed => placed.spot.fits(instruction)) {
+    filter_all(arrangement, placed => placed.spot.fits(instruction))
+  }
+
+  prove every placed in answer {
+    is_right(instruction, placed)
+      == (placed.piece.fits(instruction) and placed.spot.fits(instruction))
+  } by {
+    fits_by_words(instruction, placed)
+  }
+
+  if answer.all(placed => is_right(instruction, placed)) {
+    if instruction.number is some(number) {
+      prove accepts(instruction, arrangement)
+        == not is_misread(instruction, answer, :number(number))
+    } else {
+      prove accepts(instruction, arrangement)
+    }
+  } else {
+    prove not accepts(instruction, arrangement)
+    prove any word: Word {
+      instruction.has(word) and is_misread(instruction, answer, word)
+    }
+  }
+}
+
+// The pieces that the learner meant as their answer. Once enough are in the right place, any others
+// are strays, which shouldn't get a word blamed.
+fn answer_in(instruction: Instruction, arrangement: [Placed]) -> List<Placed> {
+  delivered = delivered_for(instruction, arrangement)
+  if delivered.size >= instruction.fewest() { delivered } else { arrangement }
+}
+
+// Someone who brings two short pipes and a long one has understood "two", and so has someone who
+// brings one of each.
+fn is_misread(instruction: Instruction, answer: [Placed], word: Word) -> Bool {
+  fitting = answer.filter(placed => placed.piece.fits(instruction))
+  not bears_out(answer, word) and not (word is :number(_) and bears_out(fitting, word))
+}
+
+fn word_shown(answer: [Placed], word: Word) -> Word? {
+  if word is :number(_) {
+    return :number(try Number.all.first_where(it => it.value == answer.size))
+  }
+
+  Placed { piece, spot } = try answer.first_where(placed => not agrees(placed, word))
+  match (word, spot) {
+    (:size(size), _) => :size(adjective_for(size.shape, piece.scale))
+    (:thing(_), _) => :thing(piece.thing)
+    (:relation(_), :by(_, patch)) => :relation(patch.relation)
+    (:landmark(_), :by(landmark, _)) => :landmark(landmark)
+    else => none
+  }
+}

@@ -1,0 +1,62 @@
+import ./samples {
+  before_mixer, behind_mixer, behind_truck, busy_yard, long_pipe, several, short_pipe, short_plank,
+  small_bucket, two_short_pipes,
+}
+import ./words { course }
+
+// Each mistake against "Put two short pipes behind the mixer", written as "short/long".
+fn blamed(arrangement: [Placed]) -> List<Text> {
+  mistakes(two_short_pipes, arrangement)
+    .map(mistake => { "{mistake.word.text()}/{mistake.taken_for?.text() else "?"}" })
+}
+
+test "either side counts as next to, and so does one piece on each" {
+  next_to = two_short_pipes.swap_in(:relation(:next_to))
+  left = several(1, short_pipe, :by(:mixer, :left))
+  right = several(1, short_pipe, :by(:mixer, :right))
+  for arrangement in [left + left, right + right, left + right] {
+    expect accepts(next_to, arrangement)
+  }
+}
+
+test "whatever the instruction doesn't mention is free" {
+  mixed = several(1, short_pipe, behind_mixer) + several(1, long_pipe, before_mixer)
+  expect accepts(Instruction { number: :two, thing: :pipe, landmark: :mixer }, mixed)
+  expect accepts(Instruction { thing: :pipe }, several(4, long_pipe, :mat))
+  expect not accepts(Instruction { thing: :pipe }, [])
+}
+
+test "a stray piece elsewhere doesn't spoil an answer, or get a word blamed" {
+  stray = several(1, small_bucket, behind_truck)
+  expect accepts(two_short_pipes, stray + several(2, short_pipe, behind_mixer))
+  expect blamed(stray + several(3, short_pipe, behind_mixer)) == ["two/three"]
+}
+
+test "one wrong action names one word, and what it was taken for" {
+  expect blamed(several(1, short_pipe, behind_mixer)) == ["two/one"]
+  expect blamed(several(6, short_pipe, behind_mixer)) == ["two/?"]
+  expect blamed(several(2, long_pipe, behind_mixer)) == ["short/long"]
+  expect blamed(several(2, short_plank, behind_mixer)) == ["pipe/plank"]
+  expect blamed(several(2, short_pipe, before_mixer)) == ["behind/in front of"]
+  expect blamed(several(2, short_pipe, behind_truck)) == ["mixer/truck"]
+}
+
+test "a wrong piece among right ones isn't blamed on the number" {
+  intruder = several(1, long_pipe, behind_mixer)
+  expect blamed(several(each(1, 2), short_pipe, behind_mixer) + intruder) == ["short/long"]
+}
+
+test "several wrong actions name several words" {
+  expect blamed(several(3, long_pipe, :by(:truck, :top)))
+    == ["two/three", "short/long", "behind/on", "mixer/truck"]
+}
+
+test "acting on any decoy gets that word blamed, and no other" {
+  for word in two_short_pipes.words() {
+    for decoy in course {
+      if not busy_yard.is_decoy(two_short_pipes, word, decoy) { continue }
+      misled = solution(two_short_pipes.swap_in(decoy), busy_yard)
+      expect mistakes(two_short_pipes, misled) == [Mistake { word, taken_for: decoy }]
+    }
+  }
+}
