@@ -1,0 +1,89 @@
+// What a learner has shown about each word, and which word to work on next.
+import ./judge { Mistake }
+import ./words { Word, course, scored_words }
+
+// A word is learned after this many credits with no mistake between them.
+pub const streak_to_learn = 3
+
+// No new word comes while this many are still being learned.
+const most_in_hand = 5
+
+// A misunderstood word gets two scenes of its own. The first shows its hint, and the second
+// doesn't.
+pub data Review { taken_for: Word?, shows_hint: Bool }
+
+pub data Record { credits: Int = 0, misses: Int = 0, streak: Int = 0, review: Review? = none }
+
+// A word has a record once the learner has met it.
+pub data Progress { records: Map<Word, Record> = Map() }
+
+pub table Standing | title: Str {
+  unmet            | "Not met yet"
+  met              | "Met"
+  learning         | "Learning"
+  mixed_up         | "Mixed up"
+  learned          | "Learned"
+}
+
+pub fn Progress.has_met(self, word: Word) -> Bool { @records.has(word) }
+
+pub fn Progress.record(self, word: Word) -> Record { @records.get(word) else Record {} }
+
+pub fn Progress.standing(self, word: Word) -> Standing {
+  record = @records.get(word) else return :unmet
+  if not word.is_scored() { return :met }
+  if record.review is not none { return :mixed_up }
+  if record.streak >= streak_to_learn { :learned } else { :learning }
+}
+
+pub fn Progress.words_that_are(self, standing: Standing) -> List<Word> {
+  course.filter(word => @standing(word) == standing)
+}
+
+pub fn Progress.learned_count(self) -> Int { @words_that_are(:learned).size }
+
+pub fn Progress.meet(edit self, word: Word) {
+  if not @has_met(word) { @records[word] = Record {} }
+}
+
+pub fn Progress.credit(edit self, word: Word) {
+  if edit @records.get(word) is some(record) {
+    record.credits += 1
+    record.streak += 1
+  }
+}
+
+pub fn Progress.miss(edit self, mistake: Mistake) {
+  if edit @records.get(mistake.word) is some(record) {
+    record.misses += 1
+    record.streak = 0
+    record.review = Review { taken_for: mistake.taken_for, shows_hint: true }
+  }
+}
+
+// Call this when a scene that was built around `word` is done right at the first try.
+pub fn Progress.advance_review(edit self, word: Word, was_credited: Bool) {
+  if edit @records.get(word) is some(record) {
+    review = record.review else return
+    record.review = if was_credited { none } else { Review { ..review, shows_hint: false } }
+  }
+}
+
+// The word to build the next scene around. `last` is the one that the previous scene was built
+// around, which gets a rest unless it has just been misunderstood.
+pub fn Progress.next_focus(self, last: Word?) -> Word {
+  mixed_up = @words_that_are(:mixed_up)
+  if mixed_up.first_where(word => @record(word).review?.shows_hint else false) is some(word) {
+    return word
+  }
+
+  if mixed_up.first_where(word => word != last) is some(word) { return word }
+  if @is_ready_for_more() and @words_that_are(:unmet).first() is some(word) { return word }
+  rested = scored_words.filter(word => @has_met(word) and word != last)
+  rested.min_by(word => (@record(word).streak, @record(word).credits)) else course[0]
+}
+
+fn Progress.is_ready_for_more(self) -> Bool {
+  in_hand = @words_that_are(:learning) + @words_that_are(:mixed_up)
+  in_hand.size < most_in_hand and in_hand.count(word => @record(word).streak == 0) <= 1
+}

@@ -1,0 +1,48 @@
+const pipe = Word.thing(:pipe)
+const bucket = Word.thing(:bucket)
+
+// The first words of the course have been met, and each has the credits that are given.
+fn with_credits(credits: [Int]) -> Progress {
+  var progress = Progress {}
+  for index, count in credits {
+    progress.meet(course[index])
+    for _ in 0..count { progress.credit(course[index]) }
+  }
+
+  progress
+}
+
+test "three credits in a row learn a word, and a mistake undoes that" {
+  expect with_credits([2]).standing(pipe) == :learning
+  var progress = with_credits([3])
+  expect progress.standing(pipe) == :learned and progress.standing(bucket) == :unmet
+  progress.miss(Mistake { word: pipe, taken_for: bucket })
+  expect progress.standing(pipe) == :mixed_up and progress.learned_count() == 0
+  expect progress.record(pipe) is Record { credits: 3, misses: 1, streak: 0, .. }
+}
+
+test "new words come in the course's order, but wait while two have no credit" {
+  expect Progress {}.next_focus(none) == pipe
+  expect with_credits([0]).next_focus(pipe) == bucket
+  expect with_credits([0, 0]).next_focus(bucket) == pipe
+  expect with_credits([1, 0]).next_focus(pipe) == :number(:two)
+}
+
+test "new words wait while five are still being learned" {
+  expect with_credits([2, 1, 2, 2, 2]).next_focus(none) == bucket
+  expect with_credits([3, 1, 2, 2, 2]).next_focus(none) == :the
+}
+
+test "a misunderstood word comes back at once with its hint, and after a rest without it" {
+  var progress = with_credits([3, 3])
+  progress.miss(Mistake { word: bucket, taken_for: pipe })
+  expect progress.next_focus(bucket) == bucket
+
+  progress.advance_review(bucket, false)
+  expect progress.record(bucket).review == Review { taken_for: pipe, shows_hint: false }
+  expect progress.next_focus(bucket) == :number(:two)
+  expect progress.next_focus(pipe) == bucket
+
+  progress.advance_review(bucket, true)
+  expect progress.standing(bucket) == :learning
+}
