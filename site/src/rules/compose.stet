@@ -15,6 +15,12 @@ pub type Exercise {
 }
   claim @scene.allows(@instruction)
 
+pub fn Exercise.new(instruction: Instruction, scene: Scene, focus: Word) -> Exercise {
+  require scene.allows(instruction)
+
+  Exercise { instruction, scene, focus }
+}
+
 // Builds an exercise around `focus`, which is the only word in it that may be new. If that word was
 // misunderstood, the scene has what it was taken for.
 pub fn compose(progress: Progress, focus: Word, edit rng: Rng) -> Exercise {

@@ -2,7 +2,7 @@ import ./judge { Mistake }
 import ./words { course }
 
 fn having_met(count: Size) -> Progress {
-  var progress = Progress {}
+  var progress = Progress()
   for word in course[..count] { progress.meet(word) }
   progress
 }

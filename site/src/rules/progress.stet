@@ -15,7 +15,9 @@ pub data Review { taken_for: Word?, shows_hint: Bool }
 pub data Record { credits: Int = 0, misses: Int = 0, streak: Int = 0, review: Review? = none }
 
 // A word has a record once the learner has met it.
-pub data Progress { records: Map<Word, Record> = Map() }
+pub type Progress { records: Map<Word, Record> = Map() }
+
+pub fn Progress.new() -> Progress { Progress {} }
 
 pub table Standing | title: Str {
   unmet            | "Not met yet"
@@ -46,10 +48,12 @@ pub fn Progress.meet(edit self, word: Word) {
   if not @has_met(word) { @records[word] = Record {} }
 }
 
-pub fn Progress.credit(edit self, word: Word) {
-  if edit @records.get(word) is some(record) {
-    record.credits += 1
-    record.streak += 1
+pub fn Progress.credit(edit self, words: [Word]) {
+  for word, edit record in @records {
+    if words.has(word) {
+      record.credits += 1
+      record.streak += 1
+    }
   }
 }
 

@@ -3,10 +3,10 @@ const bucket = Word.thing(:bucket)
 
 // The first words of the course have been met, and each has the credits that are given.
 fn with_credits(credits: [Int]) -> Progress {
-  var progress = Progress {}
+  var progress = Progress()
   for index, count in credits {
     progress.meet(course[index])
-    for _ in 0..count { progress.credit(course[index]) }
+    for _ in 0..count { progress.credit([course[index]]) }
   }
 
   progress
@@ -22,7 +22,7 @@ test "three credits in a row learn a word, and a mistake undoes that" {
 }
 
 test "new words come in the course's order, but wait while two have no credit" {
-  expect Progress {}.next_focus(none) == pipe
+  expect Progress().next_focus(none) == pipe
   expect with_credits([0]).next_focus(pipe) == bucket
   expect with_credits([0, 0]).next_focus(bucket) == pipe
   expect with_credits([1, 0]).next_focus(pipe) == :number(:two)

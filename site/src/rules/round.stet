@@ -1,0 +1,139 @@
+// One exercise as it's played: the learner's moves, their checks, and the credit that they earn.
+import random
+import ./compose { Exercise }
+import ./instruction { Instruction }
+import ./judge { Mistake }
+import ./progress { Progress }
+import ./scene { Piece, Placed, Scene, Spot }
+import ./words { Word }
+
+pub type Purpose = new_word | hinted_review | review | practice
+
+pub type Round {
+  pub readonly exercise: Exercise,
+  pub readonly purpose: Purpose,
+  pub readonly arrangement: List<Placed> = [],
+  // The words whose meaning has been shown.
+  pub readonly explained: List<Word> = [],
+  // The words that any check has found wrong, and what the latest check found.
+  pub readonly missed: List<Word> = [],
+  pub readonly mistakes: List<Mistake> = [],
+  pub readonly is_done: Bool = false,
+  pub readonly earned: List<Word> = [],
+}
+  claim @exercise.scene.can_hold(@arrangement)
+
+pub fn Round.instruction(self) -> Instruction { @exercise.instruction }
+
+pub fn Round.scene(self) -> Scene { @exercise.scene }
+
+// Starts the round that follows one about `last`. The learner then has met all of its words.
+pub fn deal(edit progress: Progress, last: Word?, seed: Int) -> Round {
+  // The instruction brings in one new word at most.
+  claim every word: Word {
+    if result.instruction().has(word) {
+      (old progress).has_met(word) or word == result.exercise.focus
+    }
+  }
+
+  // No word counts as met unless it has been in an instruction, and dealing earns nothing.
+  claim every word: Word {
+    progress.has_met(word) == ((old progress).has_met(word) or result.instruction().has(word))
+  }
+
+  claim every word: Word {
+    progress.record(word).credits == (old progress).record(word).credits
+  }
+
+  var rng = random.new(seed)
+  exercise = compose.compose(progress, progress.next_focus(last), edit rng)
+  purpose = purpose_of(exercise.focus, progress)
+  if exercise.instruction.has(exercise.focus) { progress.meet(exercise.focus) }
+  explained: List<Word> = if purpose is :new_word | :hinted_review { [exercise.focus] } else { [] }
+  Round { exercise, purpose, explained }
+}
+
+fn purpose_of(focus: Word, progress: Progress) -> Purpose {
+  if not progress.has_met(focus) { return :new_word }
+  review = progress.record(focus).review else return :practice
+  if review.shows_hint { :hinted_review } else { :review }
+}
+
+// How many of a piece are still in the store.
+pub fn Round.left_in_store(self, piece: Piece) -> Int {
+  scene.pile_size - scene.count_of(piece, @arrangement)
+}
+
+// Moves a piece, where none stands for the store. A move that can't be made changes nothing.
+pub fn Round.move(edit self, piece: Piece, from: Spot?, to: Spot?) {
+  if @is_done { return }
+  var after = copy @arrangement
+  if from is some(spot) { after.remove(after.find(Placed { piece, spot }) else return) }
+
+  if to is some(spot) { after.push(Placed { piece, spot }) }
+  if @exercise.scene.can_hold(after) { @arrangement = after }
+}
+
+pub fn Round.clear(edit self) {
+  if not @is_done { @arrangement = [] }
+}
+
+// Notes that the learner has looked a word up.
+pub fn Round.explain(edit self, word: Word) {
+  if not @is_done and not @explained.has(word) { @explained.push(word) }
+}
+
+// Judges the arrangement, and writes what it shows in the learner's progress.
+pub fn Round.check(edit self, edit progress: Progress) {
+  spec is_right = judge.accepts(old @instruction(), old @arrangement)
+  claim @is_done == (old @is_done or is_right)
+
+  // A word gains credit exactly when a right answer earns it, and then just once.
+  claim every word: Word {
+    progress.record(word).credits
+      == (old progress).record(word).credits
+        + Int(is_right and not old @is_done and progress.has_met(word) and (old self).earns(word))
+  }
+
+  // No credit is ever given for a word that couldn't have been got wrong.
+  claim every word: Word {
+    if progress.record(word).credits != (old progress).record(word).credits {
+      any decoy: Word { @scene().is_decoy(@instruction(), word, decoy) }
+    }
+  }
+
+  if @is_done { return }
+  @mistakes = judge.mistakes(@instruction(), @arrangement)
+  if judge.accepts(@instruction(), @arrangement) {
+    @finish(edit progress)
+  } else {
+    @note_mistakes(edit progress)
+  }
+}
+
+// Only a first answer earns credit, and only for words that the learner managed unaided. A stray
+// piece that goes against a word may be a second guess, so that word earns nothing either.
+fn Round.earns(self, word: Word) -> Bool {
+  @scene().offers_alternative(@instruction(), word)
+    and @missed.is_empty()
+    and not @explained.has(word)
+    and judge.bears_out(@arrangement, word)
+}
+
+fn Round.finish(edit self, edit progress: Progress) {
+  @earned = @instruction().words().filter(word => @earns(word))
+  @is_done = true
+  progress.credit(@earned)
+  if @missed.is_empty() {
+    progress.advance_review(@exercise.focus, @earned.has(@exercise.focus))
+  }
+}
+
+// Getting the same word wrong again in one round isn't a second mistake.
+fn Round.note_mistakes(edit self, edit progress: Progress) {
+  for mistake in @mistakes {
+    if @missed.has(mistake.word) { continue }
+    @missed.push(mistake.word)
+    progress.miss(mistake)
+  }
+}

@@ -1,0 +1,116 @@
+import ./samples { before_mixer, behind_mixer, busy_yard, long_pipe, short_pipe, two_short_pipes }
+import ./words { course, scored_words }
+
+// "Put two short pipes behind the mixer", for a learner who has met every word.
+fn start(yard: Scene) -> (Round, Progress) {
+  var progress = Progress()
+  for word in course { progress.meet(word) }
+  (Round { exercise: Exercise(two_short_pipes, yard, :size(:short)), purpose: :practice }, progress)
+}
+
+fn Round.bring(edit self, count: Int, piece: Piece, spot: Spot) {
+  for _ in 0..count { @move(piece, none, spot) }
+}
+
+// Each word with credit, and how much, as in "two 1".
+fn credits(progress: Progress) -> List<Text> {
+  course
+    .filter(word => progress.record(word).credits > 0)
+    .map(word => "{word.text()} {progress.record(word).credits}")
+}
+
+test "a right answer earns each word once, however often it's checked" {
+  var (round, progress) = start(busy_yard)
+  round.bring(2, short_pipe, behind_mixer)
+  round.check(edit progress)
+  round.check(edit progress)
+  expect round.is_done
+  expect credits(progress) == ["pipe 1", "two 1", "mixer 1", "behind 1", "short 1"]
+}
+
+test "a word that had no wrong alternative earns nothing" {
+  var (round, progress) = start(Scene { stock: [short_pipe], landmarks: [:mixer] })
+  round.bring(2, short_pipe, behind_mixer)
+  round.check(edit progress)
+  expect credits(progress) == ["two 1", "behind 1"]
+}
+
+test "a word that was looked up earns nothing" {
+  var (round, progress) = start(busy_yard)
+  round.explain(:size(:short))
+  round.bring(2, short_pipe, behind_mixer)
+  round.check(edit progress)
+  expect credits(progress) == ["pipe 1", "two 1", "mixer 1", "behind 1"]
+}
+
+test "covering two places is accepted, but earns nothing for the words in doubt" {
+  var (round, progress) = start(busy_yard)
+  round.bring(2, short_pipe, behind_mixer)
+  round.bring(2, short_pipe, before_mixer)
+  round.check(edit progress)
+  expect round.is_done and credits(progress) == ["pipe 1", "mixer 1", "short 1"]
+}
+
+test "a mistake counts once, and mending it finishes the round with no credit" {
+  var (round, progress) = start(busy_yard)
+  round.bring(2, long_pipe, behind_mixer)
+  round.check(edit progress)
+  round.check(edit progress)
+  expect not round.is_done and progress.record(:size(:short)).misses == 1
+
+  round.clear()
+  round.bring(2, short_pipe, behind_mixer)
+  round.check(edit progress)
+  expect round.is_done and round.mistakes.is_empty() and credits(progress).is_empty()
+  expect deal(edit progress, :size(:short), 1).purpose == :hinted_review
+}
+
+test "an empty yard is neither right nor a mistake" {
+  var (round, progress) = start(busy_yard)
+  round.check(edit progress)
+  expect not round.is_done and round.missed.is_empty()
+}
+
+test "a piece can't come from an empty pile or spot, or go where there's no room" {
+  var (round, _) = start(busy_yard)
+  round.bring(9, short_pipe, behind_mixer)
+  round.move(short_pipe, before_mixer, none)
+  round.move(short_pipe, behind_mixer, :by(:mixer, :top))
+  expect round.arrangement == samples.several(6, short_pipe, behind_mixer)
+  round.move(short_pipe, behind_mixer, none)
+  expect round.left_in_store(short_pipe) == 1 and round.left_in_store(long_pipe) == 6
+}
+
+fn Round.carry_out(edit self, instruction: Instruction) {
+  @clear()
+  if not @scene().allows(instruction) { panic("that can't be done here") }
+  for placed in judge.solution(instruction, @scene()) { @move(placed.piece, none, placed.spot) }
+}
+
+test "a learner who often errs still meets one word at a time, and learns them all" (seed: u16) {
+  set_time_limit(2m)
+  var rng = random.new(seed), progress = Progress(), last: Word? = none
+  var seen = Set<Word>()
+  for count in 0..300 {
+    var round = deal(edit progress, last, rng.below(1_000_000))
+    (instruction, focus) = (round.instruction(), round.exercise.focus)
+    expect instruction.has(focus)
+    expect instruction.words().count(word => not seen.has(word)) == Int(round.purpose == :new_word)
+    for word in instruction.words() { seen.add(word) }
+
+    decoy = rng.choice(course.filter(it => round.scene().is_decoy(instruction, focus, it)))
+    if count < 60 and rng.chance(0.3) and decoy is some(wrong) {
+      round.carry_out(instruction.swap_in(wrong))
+      round.check(edit progress)
+      expect round.missed == [focus]
+    }
+
+    round.carry_out(instruction)
+    round.check(edit progress)
+    expect round.is_done
+    last = focus
+    if progress.learned_count() == scored_words.size { break }
+  }
+
+  expect progress.learned_count() == scored_words.size
+}
