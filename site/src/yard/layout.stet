@@ -27,14 +27,14 @@ const sky_height = 96.0
 
 // The next three are measured from the corner of a bay.
 const mat_area = Area { x: 110.0, y: 110.0, width: 300.0, height: 140.0 }
-const landmark_body = Area { x: 146.0, y: 104.0, width: 228.0, height: 140.0 }
+const landmark_body = Area { x: 146.0, y: 98.0, width: 228.0, height: 146.0 }
 
 table patch_area(landmark: Landmark, patch: Patch) -> Area {
-  _      | :back  => Area { x: 130.0, y: 40.0, width: 260.0, height: 62.0 }
+  _      | :back  => Area { x: 130.0, y: 36.0, width: 260.0, height: 56.0 }
   _      | :left  => Area { x: 12.0, y: 164.0, width: 126.0, height: 76.0 }
   _      | :right => Area { x: 382.0, y: 164.0, width: 126.0, height: 76.0 }
   _      | :below => Area { x: 152.0, y: 194.0, width: 216.0, height: 50.0 }
-  :truck | :top   => Area { x: 152.0, y: 112.0, width: 216.0, height: 48.0 }
+  :truck | :top   => Area { x: 152.0, y: 118.0, width: 216.0, height: 44.0 }
   _      | :top   => Area { x: 152.0, y: 126.0, width: 216.0, height: 40.0 }
   _      | :front => Area { x: 130.0, y: 256.0, width: 260.0, height: 58.0 }
 }
