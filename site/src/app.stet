@@ -12,6 +12,6 @@ var current = first_round()
 view Page() {
   <main class="drill light">
     <h1>{@current.instruction().text()}</h1>
-    <Yard round={@current} is_tall={false}/>
+    <Yard round={@current} is_tall={false} on.move={@current.move(value)}/>
   </main>
 }

@@ -64,9 +64,13 @@ pub fn Round.left_in_store(self, piece: Piece) -> Int {
   scene.pile_size - scene.count_of(piece, @arrangement)
 }
 
-// Moves a piece, where none stands for the store. A move that can't be made changes nothing.
-pub fn Round.move(edit self, piece: Piece, from: Spot?, to: Spot?) {
+// None stands for the store.
+pub data Move { piece: Piece, from: Spot?, to: Spot? }
+
+// A move that can't be made changes nothing.
+pub fn Round.move(edit self, move: Move) {
   if @is_done { return }
+  Move { piece, from, to } = move
   var after = copy @arrangement
   if from is some(spot) { after.remove(after.find(Placed { piece, spot }) else return) }
 

@@ -9,7 +9,7 @@ fn start(yard: Scene) -> (Round, Progress) {
 }
 
 fn Round.bring(edit self, count: Int, piece: Piece, spot: Spot) {
-  for _ in 0..count { @move(piece, none, spot) }
+  for _ in 0..count { @move(Move { piece: piece, from: none, to: spot }) }
 }
 
 // Each word with credit, and how much, as in "two 1".
@@ -74,17 +74,19 @@ test "an empty yard is neither right nor a mistake" {
 test "a piece can't come from an empty pile or spot, or go where there's no room" {
   var (round, _) = start(busy_yard)
   round.bring(9, short_pipe, behind_mixer)
-  round.move(short_pipe, before_mixer, none)
-  round.move(short_pipe, behind_mixer, :by(:mixer, :top))
+  round.move(Move { piece: short_pipe, from: before_mixer, to: none })
+  round.move(Move { piece: short_pipe, from: behind_mixer, to: :by(:mixer, :top) })
   expect round.arrangement == samples.several(6, short_pipe, behind_mixer)
-  round.move(short_pipe, behind_mixer, none)
+  round.move(Move { piece: short_pipe, from: behind_mixer, to: none })
   expect round.left_in_store(short_pipe) == 1 and round.left_in_store(long_pipe) == 6
 }
 
 fn Round.carry_out(edit self, instruction: Instruction) {
   @clear()
   if not @scene().allows(instruction) { panic("that can't be done here") }
-  for placed in judge.solution(instruction, @scene()) { @move(placed.piece, none, placed.spot) }
+  for placed in judge.solution(instruction, @scene()) {
+    @move(Move { piece: placed.piece, from: none, to: placed.spot })
+  }
 }
 
 test "a learner who often errs still meets one word at a time, and learns them all" (seed: u16) {

@@ -69,7 +69,7 @@ pub fn Layout.bay(self, landmark: Landmark?) -> Point {
   Point { x: F64(index) * bay_width, y: @horizon() }
 }
 
-pub fn spots_by(landmark: Landmark) -> List<Spot> {
+fn spots_by(landmark: Landmark) -> List<Spot> {
   Patch.all
     .filter(patch => has_room(landmark, patch.relation))
     .map(patch => Spot.by(landmark, patch))

@@ -2,20 +2,12 @@
   display: block;
   width: 100%;
   height: 100%;
+  touch-action: none;
+  user-select: none;
+  -webkit-tap-highlight-color: transparent;
 }
 
-.chalk {
-  fill: #fff;
-  fill-opacity: 0.25;
-  stroke: #a8803c;
-  stroke-width: 2;
-  stroke-dasharray: 9 7;
-  stroke-linecap: round;
-}
+.landmark,
+.dragged { pointer-events: none }
 
-.mat .chalk {
-  fill: #f5c518;
-  fill-opacity: 0.35;
-  stroke-width: 5;
-  stroke-dasharray: 18 12;
-}
+.dragged { filter: drop-shadow(0 10px 4px rgb(60 40 10 / 0.4)) }

@@ -1,27 +1,81 @@
-// The drawn yard: its landmarks, the patches around them, and the store of materials.
+// The drawn yard, where the learner moves pieces between the store and the patches.
 import ../art/landmarks { LandmarkArt }
 import ../art/pieces { PieceArt }
-import ../art/scenery { Ground, Pallet, Skyline, Slab }
-import ../rules/round { Round }
-import ../rules/scene { Piece, Spot }
+import ../art/scenery { Ground, Skyline, Slab }
+import ../rules/round { Move, Round }
 import ../rules/words { Landmark }
+import ./hand { Hand }
 import ./heap
-import ./layout { Area, Layout }
+import ./layout { Layout, Point }
+import ./places { Patch, Pile, Touch, spot_label }
 
-pub view Yard(round: Round, is_tall: Bool) {
+pub view Yard(round: Round, is_tall: Bool, on.move: Move) {
+  var grasp = Hand()
   live plan = Layout { scene: round.scene(), is_tall }
+  live held = @grasp.held()
+  live aim = if @grasp.dragged_to is some(point) { @plan.target_at(point) } else { none }
+
+  fn point_of(event: PointerEvent) -> Point {
+    @plan.point_at(Point { x: event.x, y: event.y }, event.width, event.height)
+  }
+
+  fn handle(touch: Touch) {
+    if round.is_done { return }
+    match touch {
+      :press(grip, pointer, position) => @grasp.press_on(grip, pointer, position)
+      :tap(target, grip, is_by_pointer) => send(@grasp.tap(target, grip, is_by_pointer))
+    }
+  }
+
+  fn send(move: Move?) {
+    if move is some(made) { on.move(made) }
+  }
 
   <svg
     class="yard"
+    class.holding={@held is not none}
+    class.done={round.is_done}
     viewBox="0 0 {@plan.width()} {@plan.height()}"
     role="group"
     aria-label="The yard"
+    on.pointermove={@grasp.follow(event.id, places.window_position(event), point_of(event))}
+    on.pointerup={send(@grasp.release(event.id, @plan.target_at(point_of(event))))}
+    on.pointercancel={_ = @grasp.release(event.id, none)}
+    on.pointerleave={_ = @grasp.release(event.id, none)}
+    on.keydown.escape={@grasp.let_go()}
   >
     <Backdrop plan={@plan}/>
-    if @plan.scene.landmarks.is_empty() { <Patch round={round} plan={@plan} spot={:mat}/> }
-    for landmark in @plan.scene.landmarks { <Bay round={round} plan={@plan} landmark={landmark}/> }
     for index, piece in @plan.scene.stock key index {
-      <Pile piece={piece} count={round.left_in_store(piece)} shelf={@plan.shelf(index)}/>
+      <Pile
+        piece={piece}
+        count={round.left_in_store(piece)}
+        shelf={@plan.shelf(index)}
+        held={@held}
+        on.touch={handle(value)}
+      />
+    }
+    for spot in @plan.spots() key spot_label(spot) {
+      <Patch
+        round={round}
+        spot={spot}
+        area={@plan.area(spot)}
+        held={@held}
+        is_aimed_at={@aim == :spot(spot)}
+        on.touch={handle(value)}
+      />
+
+      // A landmark is drawn over the patch behind it, and under all the others.
+      if spot is :by(landmark, :back) {
+        <Standing landmark={landmark} corner={@plan.bay(landmark)}/>
+      }
+    }
+    if @grasp.dragged_to is some(point) and @held is some(grip) {
+      <g
+        class="dragged"
+        transform="translate({point.x} {point.y + heap.slot_of(grip.piece).height / 2.0})"
+      >
+        <PieceArt piece={grip.piece}/>
+      </g>
     }
   </svg>
 }
@@ -39,61 +93,13 @@ view Backdrop(plan: Layout) {
   </g>
 }
 
-// The landmark is drawn over the patch behind it, and under all the others.
-view Bay(round: Round, plan: Layout, landmark: Landmark) {
-  live corner = plan.bay(landmark)
-
-  <Patch round={round} plan={plan} spot={:by(landmark, :back)}/>
-  <g class="landmark" transform="translate({@corner.x} {@corner.y})" aria-hidden="true">
+view Standing(landmark: Landmark, corner: Point) {
+  <g
+    class="landmark"
+    transform="translate({corner.x} {corner.y})"
+    role="img"
+    aria-label={landmark.name}
+  >
     <LandmarkArt landmark={landmark}/>
   </g>
-  for spot in layout.spots_by(landmark) if spot is not :by(_, :back) key spot_label(spot) {
-    <Patch round={round} plan={plan} spot={spot}/>
-  }
-}
-
-view Patch(round: Round, plan: Layout, spot: Spot) {
-  live area = plan.area(spot)
-  live pieces = round.arrangement.filter(placed => placed.spot == spot).map(placed => placed.piece)
-  live feet = heap.arrange(@pieces, @area, headroom(spot))
-
-  <g class="patch" class.mat={spot == :mat} role="img" aria-label={spot_label(spot)}>
-    <rect class="chalk" x={@area.x} y={@area.y} width={@area.width} height={@area.height} rx="12"/>
-    for index in reverse 0..@pieces.size {
-      <g class="piece" transform="translate({@feet[index].x} {@feet[index].y})">
-        <PieceArt piece={@pieces[index]}/>
-      </g>
-    }
-  </g>
-}
-
-// How high a heap may climb before it looks as if it's somewhere else.
-table headroom(spot: Spot) -> F64 {
-  :mat                   => 90.0
-  :by(_, :left | :right) => 72.0
-  else                   => 36.0
-}
-
-view Pile(piece: Piece, count: Int, shelf: Area) {
-  live width = min(shelf.width, 130.0)
-  live stack = Area { ..shelf, x: shelf.center().x - @width / 2.0, width: @width }
-  live feet = heap.arrange(List.filled(count, piece), @stack, 80.0)
-
-  <g class="pile" role="img" aria-label="Store: {piece_label(piece)}">
-    <g transform="translate({shelf.center().x} {shelf.y + shelf.height - 12.0})"><Pallet/></g>
-    for index, foot in @feet key index {
-      <g class="piece" transform="translate({foot.x} {foot.y})"><PieceArt piece={piece}/></g>
-    }
-  </g>
-}
-
-fn piece_label(piece: Piece) -> Text { "{piece.size().name} {piece.thing.name}" }
-
-fn spot_label(spot: Spot) -> Text {
-  match spot {
-    :mat => "on the mat"
-    :by(landmark, :left) => "left of the {landmark.name}"
-    :by(landmark, :right) => "right of the {landmark.name}"
-    :by(landmark, patch) => "{patch.relation.text} the {landmark.name}"
-  }
 }
