@@ -5,8 +5,20 @@
 :root {
   --ink: #35302c;
   --hi-vis: #f5c518;
+  --right: #17753a;
+  --wrong: #b92b1b;
   --radius: 12px;
+  --page-margin: max(0.75rem, (100vw - 68rem) / 2);
 }
+
+.app {
+  display: flex;
+  flex-direction: column;
+  min-height: 100dvh;
+  background: #faf5e9;
+}
+
+.app > main { flex: 1 }
 
 /* The drawings share one pen. */
 .ink {

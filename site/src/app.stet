@@ -1,17 +1,10 @@
-import ./rules/progress { Progress }
-import ./rules/round { Round }
-import ./yard/yard { Yard }
+import ./drill/drill { Drill }
+import ./rules/learner { Learner }
 
-fn first_round() -> Round {
-  var progress = Progress()
-  round.deal(edit progress, none, Random.below(1_000_000))
-}
-
-var current = first_round()
+var guest = Learner(Random.below(1_000_000))
 
 view Page() {
-  <main class="drill light">
-    <h1>{@current.instruction().text()}</h1>
-    <Yard round={@current} is_tall={false} on.move={@current.move(value)}/>
-  </main>
+  <div class="app light">
+    <Drill key={@guest.scene_number} learner={@guest} on.step={@guest.apply(value)}/>
+  </div>
 }

@@ -35,3 +35,38 @@ test "a touch that the browser cancels leaves the piece in the store" with test_
   tab.cancel_touch()
   expect tab.count(css(".dragged")) == 0 and on_mat(tab) == ""
 }
+
+fn deliver(tab: BrowserTab, pile: Str) {
+  tab.click(pile)
+  tab.click("on the mat")
+}
+
+test "a right answer is praised, and Next brings the second word" with test_tabs {
+  tab = open_tab("/")
+  expect tab.is_disabled("Check") and tab.texts(css(".word-card strong")) == ["pipe"]
+  deliver(tab, "Store: long pipe")
+  tab.double_click("Check")
+  expect tab.is_visible("Good job!") and tab.is_focused("Next")
+  tab.press("enter")
+  expect tab.texts(css("h1")) == ["Bucket"] and on_mat(tab) == ""
+}
+
+test "a wrong answer shows the word beside what it was taken for, until it's mended"
+    with test_tabs {
+  tab = open_tab("/")
+  deliver(tab, "Store: long pipe")
+  tab.click("Check")
+  tab.click("Next")
+  deliver(tab, "Store: short pipe")
+  tab.click("Check")
+  expect tab.texts(css(".missed")) == ["Bucket"]
+  expect tab.texts(css(".asked strong")) == ["bucket"]
+    and tab.texts(css(".taken strong")) == ["pipe"]
+
+  tab.click("Clear")
+  deliver(tab, "Store: small bucket")
+  tab.click("Check")
+  expect tab.is_visible("Good job!") and tab.count(css(".missed")) == 0
+  tab.click("Next")
+  expect tab.texts(css("h1")) == ["Bucket"] and tab.is_visible("Remember")
+}

@@ -1,0 +1,54 @@
+.coach {
+  display: flex;
+  flex: 1;
+  align-items: center;
+  gap: clamp(0.6rem, 3vw, 2.5rem);
+  min-width: 0;
+  min-height: 0;
+}
+
+ul { margin: 0; padding: 0; list-style: none }
+
+.tips { display: flex; flex-wrap: wrap; gap: 0.3rem 2rem; color: var(--muted-foreground) }
+.tips li { display: flex; align-items: center; gap: 0.5rem; margin: 0 }
+
+.word-card {
+  --picture-width: clamp(3.9rem, 9vw, 6rem);
+  display: flex;
+  align-items: center;
+  gap: clamp(0.45rem, 1.2vw, 0.9rem);
+  min-width: 0;
+}
+
+.word-card > div { display: grid; line-height: 1.2 }
+.word-card small { color: var(--muted-foreground); font-weight: 600; white-space: nowrap }
+.word-card strong { font-size: clamp(1.05rem, 2.2vw, 1.6rem); white-space: nowrap }
+
+.asked small { color: var(--right) }
+.asked > :global(.word-picture) { outline: 3px solid var(--right) }
+.taken { flex: none }
+.taken small { color: var(--wrong) }
+.taken > :global(.word-picture) { outline: 3px solid var(--wrong) }
+
+.praise { display: flex; flex-wrap: wrap; align-items: center; gap: 0.2rem 1.5rem }
+
+.praise strong {
+  display: flex;
+  align-items: center;
+  gap: 0.5rem;
+  color: var(--right);
+  font-size: clamp(1.1rem, 2.4vw, 1.7rem);
+}
+
+.praise ul { display: flex; flex-wrap: wrap; gap: 0.25rem }
+
+.praise li {
+  margin: 0;
+  padding: 0.1em 0.7em;
+  border-radius: 1em;
+  background: #fff;
+  font-size: clamp(0.8rem, 1.6vw, 1.1rem);
+  font-weight: 600;
+}
+
+.praise .learned { background: var(--hi-vis) }

@@ -1,0 +1,72 @@
+// The strip under the yard, which explains a word, shows a mistake, or counts up the credit.
+import icons { Icon }
+import ../art/word_picture { WordPicture }
+import ../rules/judge { Mistake }
+import ../rules/learner { Learner }
+import ../rules/round { Round }
+import ../rules/words { Word }
+
+type Advice = tip | meaning(Word, label: Text) | correction(Mistake) | praise
+
+fn advice_for(round: Round, looked_up: Word?) -> Advice {
+  if looked_up is some(word) {
+    if round.mistakes.first_where(it => it.word == word) is some(mistake) {
+      return :correction(mistake)
+    }
+
+    return :meaning(word, "Meaning")
+  }
+
+  if round.is_done { return :praise }
+  if round.mistakes.first() is some(mistake) { return :correction(mistake) }
+  match round.purpose {
+    :new_word => :meaning(round.exercise.focus, "New word")
+    :hinted_review => :meaning(round.exercise.focus, "Remember")
+    :review | :practice => :tip
+  }
+}
+
+pub view Coach(learner: Learner, looked_up: Word?) {
+  <div class="coach" role="status">
+    match advice_for(learner.round, looked_up) {
+      :tip => <Tip/>
+      :meaning(word, label) => <WordCard word={word} label={label}/>
+      :correction(mistake) => <Correction mistake={mistake}/>
+      :praise => <Praise learner={learner}/>
+    }
+  </div>
+}
+
+view Tip() {
+  <ul class="tips">
+    <li><Icon name={icons.hand}/>"Drag things into the yard"</li>
+    <li><Icon name={icons.circle_help}/>"Tap a word for help"</li>
+  </ul>
+}
+
+view WordCard(word: Word, label: Str, ...div) {
+  <div class="word-card" ...>
+    <WordPicture word={word}/>
+    <div>
+      <small>{label}</small>
+      <strong>{word.text()}</strong>
+    </div>
+  </div>
+}
+
+view Correction(mistake: Mistake) {
+  <WordCard class="asked" word={mistake.word} label="✓ I said"/>
+  if mistake.taken_for is some(decoy) { <WordCard class="taken" word={decoy} label="✗ Not"/> }
+}
+
+view Praise(learner: Learner) {
+  <div class="praise">
+    <strong><Icon name={icons.thumbs_up}/>"Good job!"</strong>
+    <ul>
+      for word in learner.round.earned key word.text() {
+        is_learned = learner.progress.standing(word) == :learned
+        <li class.learned={is_learned}>"{word.text()} {if is_learned { "★" } else { "+1" }}"</li>
+      }
+    </ul>
+  </div>
+}

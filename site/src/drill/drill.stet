@@ -1,0 +1,62 @@
+// The screen where a learner reads an instruction, carries it out, and hears how they did.
+import icons { Icon }
+import ../rules/learner { Learner, Step }
+import ../rules/round { Round }
+import ../rules/words { Word }
+import ../yard/yard { Yard }
+import ./coach { Coach }
+import ./sentence { Sentence }
+
+var is_window_tall = is_tall(Window.size())
+
+fn is_tall(size: (Int, Int)) -> Bool { size.0 < size.1 }
+
+task follow_window {
+  loop {
+    await Window.wait_for(["resize"])
+    @is_window_tall = is_tall(Window.size())
+  }
+}
+
+// Give this a key that changes with each round.
+pub view Drill(learner: Learner, on.step: Step) {
+  var looked_up: Word? = none
+
+  fn look_up(word: Word) {
+    @looked_up = word
+    on.step(:explain(word))
+  }
+
+  fn take_step(step: Step) {
+    if step is :check { @looked_up = none }
+    on.step(step)
+  }
+
+  <main class="drill">
+    <Sentence round={learner.round} on.look_up={look_up(value)}/>
+    <div class="stage">
+      <Yard round={learner.round} is_tall={@is_window_tall} on.move={on.step(:move(value))}/>
+    </div>
+    <footer class.done={learner.round.is_done}>
+      <Coach learner={learner} looked_up={@looked_up}/>
+      <Controls round={learner.round} on.step={take_step(value)}/>
+    </footer>
+  </main>
+}
+
+view Controls(round: Round, on.step: Step) {
+  <div class="controls">
+    if round.is_done {
+      <button class="main next" autofocus on.click={on.step(:next(Random.below(1_000_000)))}>
+        <Icon name={icons.arrow_right}/>"Next"
+      </button>
+    } else {
+      <button class="aside" disabled={round.arrangement.is_empty()} on.click={on.step(:clear)}>
+        <Icon name={icons.rotate_ccw}/><span>"Clear"</span>
+      </button>
+      <button class="main" disabled={round.arrangement.is_empty()} on.click={on.step(:check)}>
+        <Icon name={icons.check}/>"Check"
+      </button>
+    }
+  </div>
+}

@@ -1,0 +1,59 @@
+.sentence {
+  display: flex;
+  align-items: end;
+  gap: 1rem;
+  padding: 0.6rem var(--page-margin) 0;
+  background: #bfe5f2;
+}
+
+.sentence > :global(.foreman) { flex: none; width: clamp(3.2rem, 8vw, 4.75rem) }
+
+.bubble {
+  position: relative;
+  display: flex;
+  flex: 1;
+  align-items: center;
+  gap: 0.5rem;
+  min-height: 4.5rem;
+  margin-bottom: 0.6rem;
+  padding: 0.3rem clamp(0.5rem, 2vw, 1.4rem);
+  border: 2px solid var(--ink);
+  border-radius: 18px;
+  background: #fff;
+}
+
+.bubble::before {
+  content: "";
+  position: absolute;
+  bottom: 1.2rem;
+  left: -9px;
+  width: 14px;
+  height: 14px;
+  border: solid var(--ink);
+  border-width: 0 0 2px 2px;
+  background: #fff;
+  rotate: 45deg;
+}
+
+h1 {
+  flex: 1;
+  margin: 0;
+  font-size: clamp(1.2rem, 3.1vw, 2.3rem);
+  line-height: 1.35;
+}
+
+.word {
+  display: inline-block;
+  width: auto;
+  margin: 0 -0.08em;
+  padding: 0 0.14em;
+  border-radius: 0.25em;
+  font: inherit;
+  text-decoration: underline dotted #b5ab9c 2px;
+  text-underline-offset: 0.22em;
+}
+
+.word:hover { background: #f1ece1 }
+.word.focus { background: #ffe680 }
+.word.earned { background: #d3f0d9; color: var(--right) }
+.word.missed { background: #fde0db; color: var(--wrong); text-decoration: underline wavy 2px }

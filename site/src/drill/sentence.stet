@@ -1,0 +1,35 @@
+// The foreman's instruction. Each word in it is a button that asks for its meaning.
+import ../art/foreman { Foreman, Mood }
+import ../rules/round { Round }
+import ../rules/words { Word }
+
+pub view Sentence(round: Round, on.look_up: Word) {
+  live instruction = round.instruction()
+
+  <div class="sentence">
+    <Foreman mood={mood_in(round)}/>
+    <div class="bubble">
+      <h1>
+        for index, word in @instruction.words() key index {
+          if index > 0 { " " }
+          <button
+            class="plain word"
+            class.focus={
+              word == round.exercise.focus and round.purpose is :new_word | :hinted_review
+            }
+            class.missed={round.mistakes.any(mistake => mistake.word == word)}
+            class.earned={round.earned.has(word)}
+            on.click={on.look_up(word)}
+          >
+            {@instruction.spell(word)}
+          </button>
+          if @instruction.has_arrow_after(word) { " →" }
+        }
+      </h1>
+    </div>
+  </div>
+}
+
+fn mood_in(round: Round) -> Mood {
+  if round.is_done { :pleased } else if round.mistakes.is_empty() { :talking } else { :puzzled }
+}

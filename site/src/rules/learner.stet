@@ -1,0 +1,55 @@
+// One person's drill: their progress, and the round that they're in.
+import ./progress { Progress }
+import ./round { Move, Round }
+import ./words { Word }
+
+pub type Learner {
+  pub readonly progress: Progress,
+  pub readonly round: Round,
+  pub readonly scene_number: Int = 1,
+}
+
+pub type Step = move(Move) | clear | explain(Word) | check | next(seed: Int)
+
+pub fn Learner.new(seed: Int) -> Learner {
+  var progress = Progress()
+  first = round.deal(edit progress, none, seed)
+  Learner { progress, round: first }
+}
+
+pub fn Learner.apply(edit self, step: Step) {
+  // Whatever the learner does, a word's credit changes only if the scene had a decoy for it.
+  claim every word: Word {
+    if @progress.record(word).credits != (old @progress).record(word).credits {
+      (old @round).scene().offers_alternative((old @round).instruction(), word)
+    }
+  }
+
+  // And no step brings in two new words.
+  claim every one: Word {
+    every other: Word {
+      if @round.instruction().has(one) and @round.instruction().has(other) and one != other {
+        (old @progress).has_met(one)
+          or (old @progress).has_met(other)
+          or @round.exercise == (old @round).exercise
+      }
+    }
+  }
+
+  match step {
+    :move(move) => @round.move(move)
+    :clear => @round.clear()
+    :explain(word) => @round.explain(word)
+    :check => @round.check(edit @progress)
+    :next(seed) => if @round.is_done {
+      @round = round.deal(edit @progress, @round.exercise.focus, seed)
+      @scene_number += 1
+    }
+  }
+}
+
+test "an unfinished round can't be skipped" {
+  var learner = Learner(1)
+  learner.apply(:next(2))
+  expect learner == Learner(1)
+}
