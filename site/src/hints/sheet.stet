@@ -1,0 +1,60 @@
+// The hints as a spreadsheet, with a row for each word and a column for each language. That's how
+// they reach a translator, or another device.
+import csv
+import unicode
+import ../rules/words { course }
+import ./phrasebook { Phrasebook }
+
+// Without this mark at its start, Excel garbles every script but Latin.
+const byte_order_mark = "\u{feff}"
+
+pub fn write(book: Phrasebook) -> Text {
+  var out = csv.Writer.for_people(',')
+  languages = book.languages()
+  out.write_row(["word"] + languages)
+  for word in course {
+    out.write_row([word.text()] + languages.map(language => book.entry(language, word)))
+  }
+
+  byte_order_mark + out.take_text()
+}
+
+pub data NotAHintSheet {}
+
+// `unknown_words` are those in the sheet that the drill doesn't teach.
+pub data Merged { hint_count: Int = 0, unknown_words: List<Text> = [] }
+
+// Copies the sheet's hints into the book. An empty cell leaves the book's own hint as it is.
+pub fn merge(edit book: Phrasebook, text: Str) -> Merged {
+  rows = csv.rows(text, csv.guess_separator(text)) catch _ { fail NotAHintSheet {} }
+  header = rows.first() else fail NotAHintSheet {}
+  if header.size < 2 or unicode.name_key(header[0]) != "word" { fail NotAHintSheet {} }
+
+  var merged = Merged {}
+  for row in rows[1..] {
+    english = unicode.name_key(row.first() else "")
+    word = course.first_where(it => it.text() == english) else {
+      if not english.is_empty() { merged.unknown_words.push(english) }
+      continue
+    }
+
+    for column in 1..min(header.size, row.size) {
+      (name, hint) = (csv.unescape_formula(header[column]), csv.unescape_formula(row[column]))
+      if unicode.trim(name).is_empty() or unicode.trim(hint).is_empty() { continue }
+      language = book.add_language(name)
+      book.set_hint(language, word, hint)
+      merged.hint_count += 1
+    }
+  }
+
+  merged
+}
+
+const starter_sheet: Str = embed "starter.csv"
+
+// The hints that the page comes with, for the office to correct.
+pub fn starter() -> Phrasebook {
+  var book = Phrasebook()
+  _ = merge(edit book, starter_sheet) catch _ { panic("starter.csv is a sheet of hints") }
+  book
+}
