@@ -11,14 +11,17 @@
   --page-margin: max(0.75rem, (100vw - 68rem) / 2);
 }
 
-.app {
-  display: flex;
-  flex-direction: column;
-  min-height: 100dvh;
-  background: #faf5e9;
+/* The one button on each screen that moves things on. */
+button.hi-vis {
+  border: 2px solid var(--ink);
+  background: var(--hi-vis);
+  box-shadow: 0 4px 0 var(--ink);
+  color: var(--ink);
+  font-size: 1.3rem;
+  font-weight: 700;
 }
 
-.app > main { flex: 1 }
+button.hi-vis:active { translate: 0 3px; box-shadow: 0 1px 0 var(--ink) }
 
 /* The drawings share one pen. */
 .ink {

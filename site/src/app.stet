@@ -1,10 +1,47 @@
+// The frame around every screen. The screen is named in the query string, so that the page works
+// from any folder of any static host.
+import icons { Icon }
+import site
+import ./crew { Worker }
 import ./drill/drill { Drill }
-import ./rules/learner { Learner }
+import ./gate { Gate }
+import ./rules/words { scored_words }
 
-var guest = Learner(Random.below(1_000_000))
+const config = site.Config { base: "./" }
 
-view Page() {
+type Screen = gate | drill
+
+view Page(screen: Screen = :gate, worker: Text = "") at "/" {
+  live learner = crew.find(worker)
+
+  <title>"Site Words by Doing"</title>
   <div class="app light">
-    <Drill key={@guest.scene_number} learner={@guest} on.step={@guest.apply(value)}/>
+    <header>
+      <a class="brand" href="/" aria-label="Site Words by Doing">
+        <Icon name={icons.hard_hat}/><span>"Site Words by Doing"</span>
+      </a>
+      if @learner is some(found) { <WorkerBar worker={found}/> }
+    </header>
+    match (screen, @learner) {
+      (:drill, some(found)) => <DrillFor worker={found}/>
+      else => if screen == :gate or not crew.is_loading { <Gate/> }
+    }
   </div>
+}
+
+view WorkerBar(worker: Worker) {
+  live learned = worker.learner.progress.learned_count()
+
+  <strong class="name"><bdi>{worker.name}</bdi></strong>
+  <progress aria-label="Words learned" max={scored_words.size} value={@learned}></progress>
+  <span class="score">"★ {@learned} / {scored_words.size}"</span>
+}
+
+view DrillFor(worker: Worker) {
+  <Drill
+    key="{worker.id} {worker.learner.scene_number}"
+    learner={worker.learner}
+    language={worker.language}
+    on.step={crew.play(worker.id, value)}
+  />
 }

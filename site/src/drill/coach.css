@@ -24,6 +24,8 @@ ul { margin: 0; padding: 0; list-style: none }
 .word-card small { color: var(--muted-foreground); font-weight: 600; white-space: nowrap }
 .word-card strong { font-size: clamp(1.05rem, 2.2vw, 1.6rem); white-space: nowrap }
 
+.hint { color: var(--primary-text); font-size: clamp(0.95rem, 1.8vw, 1.3rem); font-weight: 600 }
+
 .asked small { color: var(--right) }
 .asked > :global(.word-picture) { outline: 3px solid var(--right) }
 .taken { flex: none }

@@ -1,6 +1,7 @@
 // The strip under the yard, which explains a word, shows a mistake, or counts up the credit.
 import icons { Icon }
 import ../art/word_picture { WordPicture }
+import ../crew
 import ../rules/judge { Mistake }
 import ../rules/learner { Learner }
 import ../rules/round { Round }
@@ -26,12 +27,12 @@ fn advice_for(round: Round, looked_up: Word?) -> Advice {
   }
 }
 
-pub view Coach(learner: Learner, looked_up: Word?) {
+pub view Coach(learner: Learner, language: Str, looked_up: Word?) {
   <div class="coach" role="status">
     match advice_for(learner.round, looked_up) {
       :tip => <Tip/>
-      :meaning(word, label) => <WordCard word={word} label={label}/>
-      :correction(mistake) => <Correction mistake={mistake}/>
+      :meaning(word, label) => <WordCard word={word} language={language} label={label}/>
+      :correction(mistake) => <Correction mistake={mistake} language={language}/>
       :praise => <Praise learner={learner}/>
     }
   </div>
@@ -44,19 +45,24 @@ view Tip() {
   </ul>
 }
 
-view WordCard(word: Word, label: Str, ...div) {
+view WordCard(word: Word, language: Str, label: Str, ...div) {
   <div class="word-card" ...>
     <WordPicture word={word}/>
     <div>
       <small>{label}</small>
       <strong>{word.text()}</strong>
+      if crew.hints.hint(language, word) is some(hint) {
+        <span class="hint"><bdi>{hint}</bdi></span>
+      }
     </div>
   </div>
 }
 
-view Correction(mistake: Mistake) {
-  <WordCard class="asked" word={mistake.word} label="✓ I said"/>
-  if mistake.taken_for is some(decoy) { <WordCard class="taken" word={decoy} label="✗ Not"/> }
+view Correction(mistake: Mistake, language: Str) {
+  <WordCard class="asked" word={mistake.word} language={language} label="✓ I said"/>
+  if mistake.taken_for is some(decoy) {
+    <WordCard class="taken" word={decoy} language={language} label="✗ Not"/>
+  }
 }
 
 view Praise(learner: Learner) {

@@ -22,27 +22,12 @@ footer.done { background: #e2f5e6 }
 
 .controls { display: flex; gap: 0.6rem }
 
-button {
-  height: 3.75rem;
-  padding: 0 1.1rem;
-  font-size: 1rem;
-}
-
-.main {
-  min-width: 9.5rem;
-  border: 2px solid var(--ink);
-  background: var(--hi-vis);
-  box-shadow: 0 4px 0 var(--ink);
-  color: var(--ink);
-  font-size: 1.3rem;
-  font-weight: 700;
-}
-
-.main:active { translate: 0 3px; box-shadow: 0 1px 0 var(--ink) }
-.next { background: var(--right); color: #fff }
+button { height: 3.75rem; padding: 0 1.1rem }
+button.hi-vis { min-width: 9.5rem }
+button.next { background: var(--right); color: #fff }
 
 @media (max-width: 48rem) {
   footer { height: 9.25rem; flex-direction: column; align-items: stretch; gap: 0; padding-bottom: 0.75rem }
   button { height: 2.9rem }
-  .main { flex: 1; min-width: 0 }
+  button.hi-vis { flex: 1; min-width: 0 }
 }

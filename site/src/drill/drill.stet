@@ -1,5 +1,6 @@
 // The screen where a learner reads an instruction, carries it out, and hears how they did.
 import icons { Icon }
+import ../crew
 import ../rules/learner { Learner, Step }
 import ../rules/round { Round }
 import ../rules/words { Word }
@@ -19,7 +20,7 @@ task follow_window {
 }
 
 // Give this a key that changes with each round.
-pub view Drill(learner: Learner, on.step: Step) {
+pub view Drill(learner: Learner, language: Str, on.step: Step) {
   var looked_up: Word? = none
 
   fn look_up(word: Word) {
@@ -38,7 +39,7 @@ pub view Drill(learner: Learner, on.step: Step) {
       <Yard round={learner.round} is_tall={@is_window_tall} on.move={on.step(:move(value))}/>
     </div>
     <footer class.done={learner.round.is_done}>
-      <Coach learner={learner} looked_up={@looked_up}/>
+      <Coach learner={learner} language={language} looked_up={@looked_up}/>
       <Controls round={learner.round} on.step={take_step(value)}/>
     </footer>
   </main>
@@ -47,14 +48,14 @@ pub view Drill(learner: Learner, on.step: Step) {
 view Controls(round: Round, on.step: Step) {
   <div class="controls">
     if round.is_done {
-      <button class="main next" autofocus on.click={on.step(:next(Random.below(1_000_000)))}>
+      <button class="hi-vis next" autofocus on.click={on.step(:next(crew.new_seed()))}>
         <Icon name={icons.arrow_right}/>"Next"
       </button>
     } else {
-      <button class="aside" disabled={round.arrangement.is_empty()} on.click={on.step(:clear)}>
+      <button disabled={round.arrangement.is_empty()} on.click={on.step(:clear)}>
         <Icon name={icons.rotate_ccw}/><span>"Clear"</span>
       </button>
-      <button class="main" disabled={round.arrangement.is_empty()} on.click={on.step(:check)}>
+      <button class="hi-vis" disabled={round.arrangement.is_empty()} on.click={on.step(:check)}>
         <Icon name={icons.check}/>"Check"
       </button>
     }

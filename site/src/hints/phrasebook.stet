@@ -1,9 +1,12 @@
 // The hints that the office has entered, for each word in each language.
+import json { Json }
 import unicode
 import ../rules/words { Word, course }
 
 // Each language's hints are kept by the English word.
 pub type Phrasebook { hints: Map<Text, Map<Text, Text>> = Map() }
+
+pub Phrasebook is Json
 
 pub fn Phrasebook.new() -> Phrasebook { Phrasebook {} }
 

@@ -1,4 +1,5 @@
 // Composes an instruction around one word, and a scene to carry it out in.
+import json { Json }
 import random { Rng }
 import ./instruction { Instruction }
 import ./progress { Progress, streak_to_learn }
@@ -14,6 +15,8 @@ pub type Exercise {
   pub readonly focus: Word,
 }
   claim @scene.allows(@instruction)
+
+pub Exercise is Json
 
 pub fn Exercise.new(instruction: Instruction, scene: Scene, focus: Word) -> Exercise {
   require scene.allows(instruction)

@@ -1,4 +1,5 @@
 // One person's drill: their progress, and the round that they're in.
+import json { Json }
 import ./progress { Progress }
 import ./round { Move, Round }
 import ./words { Word }
@@ -8,6 +9,8 @@ pub type Learner {
   pub readonly round: Round,
   pub readonly scene_number: Int = 1,
 }
+
+pub Learner is Json
 
 pub type Step = move(Move) | clear | explain(Word) | check | next(seed: Int)
 

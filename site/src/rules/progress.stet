@@ -1,4 +1,5 @@
 // What a learner has shown about each word, and which word to work on next.
+import json { Json }
 import ./judge { Mistake }
 import ./words { Word, course, scored_words }
 
@@ -16,6 +17,8 @@ pub data Record { credits: Int = 0, misses: Int = 0, streak: Int = 0, review: Re
 
 // A word has a record once the learner has met it.
 pub type Progress { records: Map<Word, Record> = Map() }
+
+pub Progress is Json
 
 pub fn Progress.new() -> Progress { Progress {} }
 

@@ -1,4 +1,5 @@
 // One exercise as it's played: the learner's moves, their checks, and the credit that they earn.
+import json { Json }
 import random
 import ./compose { Exercise }
 import ./instruction { Instruction }
@@ -22,6 +23,8 @@ pub type Round {
   pub readonly earned: List<Word> = [],
 }
   claim @exercise.scene.can_hold(@arrangement)
+
+pub Round is Json
 
 pub fn Round.instruction(self) -> Instruction { @exercise.instruction }
 

@@ -1,16 +1,17 @@
-import test_tabs { BrowserTab, css, open_tab }
+import test_tabs { css }
+import ../pages { carry, on_mat, sentence, start }
 
-test "the first scene asks for a pipe, and has four full piles" with test_tabs {
-  tab = open_tab("/")
-  expect tab.texts(css("h1")) == ["Pipe"]
+with test_tabs
+
+test "the first scene asks for a pipe, and has four full piles" {
+  tab = start()
+  expect sentence(tab) == "Pipe"
   expect tab.count(css(`[aria-label="Store: long pipe"] .piece`)) == 6
   expect tab.count(css(".pile .piece")) == 24
 }
 
-fn on_mat(tab: BrowserTab) -> Text? { tab.attribute("on the mat", "aria-description") }
-
-test "a piece can be dragged to the mat, and back to the store" with test_tabs {
-  tab = open_tab("/")
+test "a piece can be dragged to the mat, and back to the store" {
+  tab = start()
   tab.drag("Store: long pipe", "on the mat")
   expect on_mat(tab) == "long pipe" and tab.count(css(".pile .piece")) == 23
   expect tab.count(css(".held")) == 0
@@ -18,8 +19,8 @@ test "a piece can be dragged to the mat, and back to the store" with test_tabs {
   expect on_mat(tab) == "" and tab.attribute("Store: long pipe", "aria-description") == "6 left"
 }
 
-test "two taps move a piece, and so do the keys" with test_tabs {
-  tab = open_tab("/")
+test "two taps move a piece, and so do the keys" {
+  tab = start()
   tab.click("Store: long pipe")
   tab.click("on the mat")
   tab.press_in("Store: short pipe", "enter")
@@ -27,8 +28,8 @@ test "two taps move a piece, and so do the keys" with test_tabs {
   expect on_mat(tab) == "long pipe, short pipe"
 }
 
-test "a touch that the browser cancels leaves the piece in the store" with test_tabs {
-  tab = open_tab("/")
+test "a touch that the browser cancels leaves the piece in the store" {
+  tab = start()
   tab.finger_down("Store: long pipe", 40.0, 40.0)
   tab.finger_move("on the mat", 40.0, 40.0)
   expect tab.count(css(".dragged")) == 1 and tab.count(css(".aimed")) == 1
@@ -36,37 +37,33 @@ test "a touch that the browser cancels leaves the piece in the store" with test_
   expect tab.count(css(".dragged")) == 0 and on_mat(tab) == ""
 }
 
-fn deliver(tab: BrowserTab, pile: Str) {
-  tab.click(pile)
-  tab.click("on the mat")
-}
-
-test "a right answer is praised, and Next brings the second word" with test_tabs {
-  tab = open_tab("/")
+test "a right answer is praised, and Next brings the second word" {
+  tab = start()
   expect tab.is_disabled("Check") and tab.texts(css(".word-card strong")) == ["pipe"]
-  deliver(tab, "Store: long pipe")
+  carry(tab, "long pipe", "on the mat")
   tab.double_click("Check")
   expect tab.is_visible("Good job!") and tab.is_focused("Next")
   tab.press("enter")
-  expect tab.texts(css("h1")) == ["Bucket"] and on_mat(tab) == ""
+  expect sentence(tab) == "Bucket" and on_mat(tab) == ""
 }
 
-test "a wrong answer shows the word beside what it was taken for, until it's mended"
-    with test_tabs {
-  tab = open_tab("/")
-  deliver(tab, "Store: long pipe")
+test "a wrong answer shows the word beside what it was taken for, until it's mended" {
+  tab = start()
+  carry(tab, "long pipe", "on the mat")
   tab.click("Check")
   tab.click("Next")
-  deliver(tab, "Store: short pipe")
+  carry(tab, "short pipe", "on the mat")
   tab.click("Check")
   expect tab.texts(css(".missed")) == ["Bucket"]
   expect tab.texts(css(".asked strong")) == ["bucket"]
     and tab.texts(css(".taken strong")) == ["pipe"]
+  expect tab.texts(css(".hint")) == ["timba", "tubo"]
 
   tab.click("Clear")
-  deliver(tab, "Store: small bucket")
+  carry(tab, "small bucket", "on the mat")
   tab.click("Check")
   expect tab.is_visible("Good job!") and tab.count(css(".missed")) == 0
   tab.click("Next")
-  expect tab.texts(css("h1")) == ["Bucket"] and tab.is_visible("Remember")
+  expect sentence(tab) == "Bucket" and tab.is_visible("Remember")
+  expect tab.texts(css(".hint")) == ["timba"]
 }

@@ -1,0 +1,44 @@
+// What this device has saved: the workers, each with their drill, and the office's hints.
+import json { Json }
+import page
+import storage
+import unicode
+import ./hints/sheet
+import ./rules/learner { Learner, Step }
+
+// A worker whose language is "" gets pictures alone.
+pub data Worker { key id: Text, name: Text, language: Text, learner: Learner }
+Worker is Json
+
+live saved_workers = storage.records<Worker>("workers")
+live saved_hints = storage.slot("hints", sheet.starter())
+
+pub live is_loading = @saved_workers.is_loading
+pub live workers = @saved_workers.all.values().sorted_by(worker => unicode.name_key(worker.name))
+pub live hints = @saved_hints.value
+
+pub fn find(id: Str) -> Worker? { @saved_workers.all.get(id) }
+
+pub fn has_name(name: Str) -> Bool {
+  @workers.any(worker => unicode.name_key(worker.name) == unicode.name_key(name))
+}
+
+pub fn new_seed() -> Int { Random.below(1_000_000_000) }
+
+// Returns the new worker's id.
+pub fn enroll(name: Str, language: Str) -> Text {
+  id = page.uuid()
+  @saved_workers.set(id, Worker {
+    id,
+    name: unicode.trim(name),
+    language,
+    learner: Learner(new_seed()),
+  })
+
+  id
+}
+
+// The round is saved at every step, so a reload can't wipe out a mistake or a look at a hint.
+pub fn play(id: Str, step: Step) {
+  @saved_workers.change(id, worker => worker.learner.apply(step))
+}
