@@ -32,7 +32,7 @@ a:hover { color: var(--hi-vis) }
 a:focus-visible { outline: 2px solid var(--hi-vis); outline-offset: -4px }
 
 .brand { margin-right: auto; color: var(--hi-vis); font-size: 1.1rem; font-weight: 800 }
-.brand > :global(svg) { width: 1.6rem; height: 1.6rem }
+.brand > :global(svg) { width: 1.6rem; height: 1.6rem; padding: 0; background: none; color: inherit }
 .name { overflow: hidden; text-overflow: ellipsis }
 
 progress { flex: none; width: 9rem; background: #625a53 }

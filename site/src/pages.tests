@@ -14,11 +14,48 @@ pub fn start() -> BrowserTab {
   tab
 }
 
+// This uses the keys, since a pointer in the yard needs a real browser, which is much slower.
 pub fn carry(tab: BrowserTab, piece: Str, place: Str) {
-  tab.click("Store: {piece}")
-  tab.click(place)
+  tab.press_in("Store: {piece}", "enter")
+  tab.press_in(place, "enter")
 }
 
 pub fn on_mat(tab: BrowserTab) -> Text? { tab.attribute("on the mat", "aria-description") }
 
 pub fn sentence(tab: BrowserTab) -> Text { tab.texts(css("h1")).join("|") }
+
+// An instruction as a person reads it from the screen, with no help from the page's own code.
+pub data Order { count: Int, size: Text, thing: Text, place: Text }
+
+pub fn read_order(tab: BrowserTab) -> Order {
+  said = sentence(tab).lower_ascii()
+  words = said.words().list()
+  numbers = ["one", "two", "three", "four", "five"]
+  things = ["pipe", "plank", "ladder", "chain", "bucket", "brick", "cone", "bag"]
+  thing = things.find_where(it => said.contains(it)) else panic("the order names no thing")
+  sizes = if thing < 4 { ["long", "short"] } else { ["big", "small"] }
+  landmark = ["mixer", "truck", "bench", "scaffold", "cabin"].first_where(it => words.has(it))
+  relation = ["behind", "in front of", "on", "under"].first_where(it => said.contains(" {it} "))
+  Order {
+    count: (numbers.find_where(it => words.has(it)) else 0) + 1,
+    size: sizes.first_where(it => words.has(it)) else sizes[0],
+    thing: things[thing],
+    place: if landmark is some(name) {
+      "{relation else "left of"} the {name}"
+    } else {
+      "on the mat"
+    },
+  }
+}
+
+pub fn carry_out(tab: BrowserTab, order: Order) {
+  for _ in 0..order.count { carry(tab, "{order.size} {order.thing}", order.place) }
+  tab.click("Check")
+}
+
+pub fn finish_scenes(tab: BrowserTab, count: Int) {
+  for _ in 0..count {
+    carry_out(tab, read_order(tab))
+    tab.click("Next")
+  }
+}

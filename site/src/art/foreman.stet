@@ -9,7 +9,7 @@ table mouth(mood: Mood) -> Str {
 }
 
 pub view Foreman(mood: Mood) {
-  <svg class="foreman ink" viewBox="0 0 80 96" aria-hidden="true">
+  <svg class="foreman ink" viewBox="-6 0 92 92" aria-hidden="true">
     <path d="M 5 97 q 1 -21 25 -23 h 20 q 24 2 25 23 Z" fill="#f47b20"/>
     <path d="M 31 74 l 9 14 l 9 -14 Z" fill="#2c6e75"/>
     <path d="M 21 78 v 19 M 59 78 v 19" stroke="#f3f5f6" stroke-width="5" stroke-linecap="butt"/>

@@ -10,7 +10,7 @@ figure {
 figure > svg { display: block; width: 100% }
 
 figcaption { display: flex; align-items: center; gap: 0.75rem; margin: 0; padding: 0.9rem 1rem 0 }
-figcaption > :global(.foreman) { flex: none; width: 3.4rem; border-radius: 0 0 50% 50% }
+figcaption > :global(.foreman) { width: 3.8rem }
 
 p {
   flex: 1;

@@ -46,6 +46,38 @@ pub view Ground() {
   </g>
 }
 
+// These fill out a yard that has no landmarks yet. The origin is the corner of its one bay.
+pub view Surroundings() {
+  <Palm x={-120} y={190}/>
+  <Palm x={-210} y={250}/>
+  <Palm x={790} y={170}/>
+  <g class="ink bold">
+    <ellipse class="shadow" cx="650" cy="238" rx="104" ry="10"/>
+    <path d="M 658 160 l 22 -64 m -9 -3 l 18 6" fill="none" stroke-width="6"/>
+    <path
+      d="M 556 236 q 40 -20 62 -66 q 22 -34 46 -4 q 30 50 80 70 q -94 10 -188 0 Z"
+      fill="#e3b566"
+    />
+    <path d="M 628 186 l -10 18 M 666 200 l 14 14 M 640 214 v 8" stroke="#b98a3c"/>
+  </g>
+}
+
+view Palm(x: Int, y: Int) {
+  <g class="ink bold" transform="translate({x} {y})">
+    <ellipse class="shadow" rx="44" ry="7"/>
+    <path d="M -8 0 q 8 -60 4 -112 h 10 q 8 52 4 112 Z" fill="#a5743c"/>
+    for angle in [-52, -14, 26] {
+      for side in [-1, 1] {
+        <path
+          transform="translate(1 -112) scale({side} 1) rotate({angle})"
+          d="M 0 0 q 34 -26 66 10 q -32 -10 -66 -10 Z"
+          fill="#4c9a55"
+        />
+      }
+    }
+  </g>
+}
+
 // The concrete slab that the store is on. The origin is on its far edge.
 pub view Slab() {
   <rect x="-2000" width="4000" height="2000" fill="#d5d6d2"/>

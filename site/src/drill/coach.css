@@ -46,10 +46,10 @@ ul { margin: 0; padding: 0; list-style: none }
 
 .praise li {
   margin: 0;
-  padding: 0.1em 0.7em;
+  padding: 0.1em 0.5em;
   border-radius: 1em;
   background: #fff;
-  font-size: clamp(0.8rem, 1.6vw, 1.1rem);
+  font-size: clamp(0.74rem, 1.6vw, 1.1rem);
   font-weight: 600;
 }
 

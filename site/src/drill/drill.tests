@@ -1,5 +1,5 @@
 import test_tabs { css }
-import ../pages { carry, on_mat, sentence, start }
+import ../pages { carry, carry_out, finish_scenes, on_mat, read_order, sentence, start }
 
 with test_tabs
 
@@ -66,4 +66,47 @@ test "a wrong answer shows the word beside what it was taken for, until it's men
   tab.click("Next")
   expect sentence(tab) == "Bucket" and tab.is_visible("Remember")
   expect tab.texts(css(".hint")) == ["timba"]
+}
+
+test "someone who does just what each sentence says learns all 27 words, meeting one at a time" {
+  set_time_limit(5m)
+  tab = start()
+  var seen = Set<Text>()
+  for _ in 0..100 {
+    said = tab.texts(css("h1 button"))
+      .map(word => word.lower_ascii().strip_suffix("s") else word.lower_ascii())
+    new_words = said.filter(word => not seen.has(word))
+    expect new_words.size == Int(tab.is_visible("New word"))
+    for word in new_words { seen.add(word) }
+
+    carry_out(tab, read_order(tab))
+    expect tab.is_visible("Good job!")
+    if tab.texts(css(".score")) == ["★ 27 / 27"] { break }
+    tab.click("Next")
+  }
+
+  expect tab.texts(css(".score")) == ["★ 27 / 27"] and seen.size == 29
+}
+
+test "the third scene earns its word a credit, unless the word is looked up" {
+  tab = start()
+  finish_scenes(tab, 2)
+  expect sentence(tab) == "Pipe" and tab.count(css(".hint")) == 0
+  is_looked_up = each(false, true)
+  if is_looked_up {
+    tab.click("Pipe")
+    expect tab.texts(css(".hint")) == ["tubo"]
+  }
+
+  carry_out(tab, read_order(tab))
+  expect tab.is_visible("Good job!")
+  expect tab.texts(css(".praise li")).join("") == if is_looked_up { "" } else { "pipe +1" }
+}
+
+test "the drill fits a phone" {
+  tab = start()
+  tab.resize(360, 640)
+  finish_scenes(tab, 10)
+  check = tab.bounding_box("Check")
+  expect check.y + check.height <= 640.0 and not tab.overflows_horizontally(css("html"))
 }

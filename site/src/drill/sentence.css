@@ -1,12 +1,12 @@
 .sentence {
   display: flex;
-  align-items: end;
+  align-items: center;
   gap: 1rem;
-  padding: 0.6rem var(--page-margin) 0;
+  padding: 0.5rem var(--page-margin);
   background: #bfe5f2;
 }
 
-.sentence > :global(.foreman) { flex: none; width: clamp(3.2rem, 8vw, 4.75rem) }
+.sentence > :global(.foreman) { width: clamp(3.2rem, 8vw, 5rem) }
 
 .bubble {
   position: relative;
@@ -15,7 +15,6 @@
   align-items: center;
   gap: 0.5rem;
   min-height: 4.5rem;
-  margin-bottom: 0.6rem;
   padding: 0.3rem clamp(0.5rem, 2vw, 1.4rem);
   border: 2px solid var(--ink);
   border-radius: 18px;
@@ -25,7 +24,7 @@
 .bubble::before {
   content: "";
   position: absolute;
-  bottom: 1.2rem;
+  top: calc(50% - 7px);
   left: -9px;
   width: 14px;
   height: 14px;

@@ -7,10 +7,11 @@ import ./layout { Area, Point }
 pub data Slot { width: F64, height: F64 }
 
 pub fn slot_of(piece: Piece) -> Slot {
+  is_flat = piece.thing == :brick
   match piece.size() {
     :short | :long => Slot { width: 108.0, height: 18.0 }
-    :small => Slot { width: 32.0, height: 28.0 }
-    :big => Slot { width: 42.0, height: 44.0 }
+    :small => Slot { width: 34.0, height: if is_flat { 18.0 } else { 28.0 } }
+    :big => Slot { width: 42.0, height: if is_flat { 28.0 } else { 44.0 } }
   }
 }
 

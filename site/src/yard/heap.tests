@@ -8,7 +8,7 @@ fn feet(pieces: [Piece], headroom: F64) -> List<(F64, F64)> {
 
 test "a row is centered, and the next stands on it" {
   expect feet(List.filled(4, small_bucket), 99.0)
-    == [(31.0, 100.0), (63.0, 100.0), (95.0, 100.0), (63.0, 72.0)]
+    == [(29.0, 100.0), (63.0, 100.0), (97.0, 100.0), (63.0, 72.0)]
 }
 
 test "two short pipes never lie end to end in one long pipe's room" {

@@ -49,7 +49,7 @@ pub fn Layout.horizon(self) -> F64 {
 }
 
 pub fn Layout.width(self) -> F64 {
-  if @is_tall { bay_width } else { 2.0 * bay_width }
+  if @is_tall { bay_width + 40.0 } else { 2.0 * bay_width }
 }
 
 pub fn Layout.store_top(self) -> F64 {
@@ -60,10 +60,10 @@ pub fn Layout.height(self) -> F64 { @store_top() + store_height }
 
 // The top left corner of the bay that has this landmark, or else the mat.
 pub fn Layout.bay(self, landmark: Landmark?) -> Point {
-  index = @scene.landmarks.find_where(it => it == landmark)
-    else return Point { x: (@width() - bay_width) / 2.0, y: @horizon() }
+  centered = Point { x: (@width() - bay_width) / 2.0, y: @horizon() }
+  index = @scene.landmarks.find_where(it => it == landmark) else return centered
   if @is_tall {
-    return Point { x: 0.0, y: @horizon() + F64(index) * bay_height }
+    return Point { ..centered, y: @horizon() + F64(index) * bay_height }
   }
 
   Point { x: F64(index) * bay_width, y: @horizon() }

@@ -1,7 +1,7 @@
 // The drawn yard, where the learner moves pieces between the store and the patches.
 import ../art/landmarks { LandmarkArt }
 import ../art/pieces { PieceArt }
-import ../art/scenery { Ground, Skyline, Slab }
+import ../art/scenery { Ground, Skyline, Slab, Surroundings }
 import ../rules/round { Move, Round }
 import ../rules/words { Landmark }
 import ./hand { Hand }
@@ -90,6 +90,9 @@ view Backdrop(plan: Layout) {
       <g transform="translate({@middle} {plan.bay(landmark).y})"><Ground/></g>
     }
     <g transform="translate({@middle} {plan.store_top()})"><Slab/></g>
+    if plan.scene.landmarks.is_empty() {
+      <g transform="translate({plan.bay(none).x} {plan.horizon()})"><Surroundings/></g>
+    }
   </g>
 }
 
