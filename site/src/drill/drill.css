@@ -28,6 +28,6 @@ button.next { background: var(--right); color: #fff }
 
 @media (max-width: 48rem) {
   footer { height: 9.25rem; flex-direction: column; align-items: stretch; gap: 0; padding-bottom: 0.75rem }
-  button { height: 2.9rem }
+  button { height: 2.9rem; padding: 0 0.75rem }
   button.hi-vis { flex: 1; min-width: 0 }
 }

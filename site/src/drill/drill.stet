@@ -1,6 +1,7 @@
 // The screen where a learner reads an instruction, carries it out, and hears how they did.
 import icons { Icon }
 import ../crew
+import ../rules/guide
 import ../rules/learner { Learner, Step }
 import ../rules/round { Round }
 import ../rules/words { Word }
@@ -23,6 +24,10 @@ task follow_window {
 pub view Drill(learner: Learner, language: Str, on.step: Step) {
   var looked_up: Word? = none
 
+  // The first scene shows how the drill works. After that, the answer is shown only on request.
+  var is_guided = learner.scene_number == 1
+  live suggestion = if @is_guided { guide.next_move(learner.round) } else { none }
+
   fn look_up(word: Word) {
     @looked_up = word
     on.step(:explain(word))
@@ -36,24 +41,40 @@ pub view Drill(learner: Learner, language: Str, on.step: Step) {
   <main class="drill">
     <Sentence round={learner.round} on.look_up={look_up(value)}/>
     <div class="stage">
-      <Yard round={learner.round} is_tall={@is_window_tall} on.move={on.step(:move(value))}/>
+      <Yard
+        round={learner.round}
+        is_tall={@is_window_tall}
+        suggestion={@suggestion}
+        on.move={on.step(:move(value))}
+      />
     </div>
     <footer class.done={learner.round.is_done}>
       <Coach learner={learner} language={language} looked_up={@looked_up}/>
-      <Controls round={learner.round} on.step={take_step(value)}/>
+      <Controls
+        round={learner.round}
+        is_guided={@is_guided}
+        on.step={take_step(value)}
+        on.guide={@is_guided = true}
+      />
     </footer>
   </main>
 }
 
-view Controls(round: Round, on.step: Step) {
+view Controls(round: Round, is_guided: Bool, on.step: Step, on.guide) {
   <div class="controls">
     if round.is_done {
       <button class="hi-vis next" autofocus on.click={on.step(:next(crew.new_seed()))}>
         <Icon name={icons.arrow_right}/>"Next"
       </button>
     } else {
+      // This is offered only after a mistake, when the round can no longer earn any credit.
+      if not round.missed.is_empty() {
+        <button disabled={is_guided} on.click={on.guide()}>
+          <Icon name={icons.pointer}/>"Show me"
+        </button>
+      }
       <button disabled={round.arrangement.is_empty()} on.click={on.step(:clear)}>
-        <Icon name={icons.rotate_ccw}/><span>"Clear"</span>
+        <Icon name={icons.rotate_ccw}/>"Clear"
       </button>
       <button class="hi-vis" disabled={round.arrangement.is_empty()} on.click={on.step(:check)}>
         <Icon name={icons.check}/>"Check"

@@ -1,4 +1,4 @@
-import test_tabs { css }
+import test_tabs { BrowserTab, css }
 import ../pages { carry, carry_out, finish_scenes, on_mat, read_order, sentence, start }
 
 with test_tabs
@@ -109,4 +109,25 @@ test "the drill fits a phone" {
   finish_scenes(tab, 10)
   check = tab.bounding_box("Check")
   expect check.y + check.height <= 640.0 and not tab.overflows_horizontally(css("html"))
+}
+
+fn suggestion(tab: BrowserTab) -> Text? {
+  if tab.count(css(".pointer")) == 0 { none } else { tab.name_of(css(".pointer")) }
+}
+
+test "the first scene shows its move, and later ones do only when asked after a mistake" {
+  tab = start()
+  (_, piece) = (suggestion(tab)?.strip_suffix(" on the mat") else "").cut_text("Put a ")
+  carry(tab, piece else "nothing", "on the mat")
+  tab.click("Check")
+  tab.click("Next")
+  expect suggestion(tab) is none and not tab.is_visible("Show me")
+
+  carry(tab, "long pipe", "on the mat")
+  tab.click("Check")
+  tab.click("Show me")
+  expect suggestion(tab) == "Take a long pipe back to the store"
+  tab.click("Clear")
+  carry(tab, "big bucket", "on the mat")
+  expect suggestion(tab) is none
 }

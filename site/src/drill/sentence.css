@@ -37,6 +37,7 @@
 h1 {
   flex: 1;
   margin: 0;
+  outline: none;
   font-size: clamp(1.2rem, 3.1vw, 2.3rem);
   line-height: 1.35;
 }

@@ -9,7 +9,7 @@ pub view Sentence(round: Round, on.look_up: Word) {
   <div class="sentence">
     <Foreman mood={mood_in(round)}/>
     <div class="bubble">
-      <h1>
+      <h1 tabindex="-1" autofocus>
         for index, word in @instruction.words() key index {
           if index > 0 { " " }
           <button

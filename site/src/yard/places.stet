@@ -131,7 +131,7 @@ pub fn window_position(event: PointerEvent) -> Point {
   Point { x: event.client_x, y: event.client_y }
 }
 
-fn piece_label(piece: Piece) -> Text { "{piece.size().name} {piece.thing.name}" }
+pub fn piece_label(piece: Piece) -> Text { "{piece.size().name} {piece.thing.name}" }
 
 pub fn spot_label(spot: Spot) -> Text {
   match spot {

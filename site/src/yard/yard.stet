@@ -8,8 +8,10 @@ import ./hand { Hand }
 import ./heap
 import ./layout { Layout, Point }
 import ./places { Patch, Pile, Touch, spot_label }
+import ./pointer { Pointer }
 
-pub view Yard(round: Round, is_tall: Bool, on.move: Move) {
+// `suggestion` is a move to act out for the learner.
+pub view Yard(round: Round, is_tall: Bool, suggestion: Move?, on.move: Move) {
   var grasp = Hand()
   live plan = Layout { scene: round.scene(), is_tall }
   live held = @grasp.held()
@@ -69,6 +71,7 @@ pub view Yard(round: Round, is_tall: Bool, on.move: Move) {
         <Standing landmark={landmark} corner={@plan.bay(landmark)}/>
       }
     }
+    if suggestion is some(move) { <Pointer move={move} plan={@plan}/> }
     if @grasp.dragged_to is some(point) and @held is some(grip) {
       <g
         class="dragged"

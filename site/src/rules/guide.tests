@@ -1,0 +1,21 @@
+import ./progress { Progress }
+import ./scene { Spot }
+import ./words { course }
+
+test "the guide leads from any muddle to a right answer" (
+  seed: u16,
+  met: u8,
+  muddle: List<(u8, Spot)>,
+) {
+  var progress = Progress()
+  for word in course[..Int(met) % course.size] { progress.meet(word) }
+  var played = round.deal(edit progress, none, seed)
+  for (pile, spot) in muddle {
+    played.move(Move { piece: played.scene().stock[pile % 4], from: none, to: spot })
+  }
+
+  // At worst, all 24 pieces go back to the store and five come out.
+  for _ in 0..29 { played.move(next_move(played) else break) }
+  played.check(edit progress)
+  expect played.is_done
+}
