@@ -18,7 +18,8 @@ header {
   white-space: nowrap;
 }
 
-a {
+a,
+button {
   display: flex;
   align-items: center;
   gap: 0.4rem;
@@ -28,8 +29,11 @@ a {
   text-decoration: none;
 }
 
-a:hover { color: var(--hi-vis) }
-a:focus-visible { outline: 2px solid var(--hi-vis); outline-offset: -4px }
+button { flex: none; justify-content: center; width: 2.25rem; background: none }
+button > :global(svg) { width: 1.3rem; height: 1.3rem }
+
+:is(a, button):hover { color: var(--hi-vis) }
+:is(a, button):focus-visible { outline: 2px solid var(--hi-vis); outline-offset: -4px }
 
 .brand { margin-right: auto; color: var(--hi-vis); font-size: 1.1rem; font-weight: 800 }
 .brand > :global(svg) { width: 1.6rem; height: 1.6rem; padding: 0; background: none; color: inherit }

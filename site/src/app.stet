@@ -4,10 +4,13 @@ import icons { Icon }
 import site
 import ./crew { Worker }
 import ./drill/drill { Drill }
+import ./drill/voice { BrowserVoice, Voice }
 import ./gate { Gate }
 import ./rules/words { scored_words }
 
 const config = site.Config { base: "./" }
+
+with Voice = BrowserVoice {}
 
 type Screen = gate | drill
 
@@ -35,6 +38,14 @@ view WorkerBar(worker: Worker) {
   <strong class="name"><bdi>{worker.name}</bdi></strong>
   <progress aria-label="Words learned" max={scored_words.size} value={@learned}></progress>
   <span class="score">"★ {@learned} / {scored_words.size}"</span>
+  <button
+    class="plain"
+    aria-label="Mute"
+    aria-pressed={voice.is_muted}
+    on.click={voice.toggle_mute()}
+  >
+    <Icon name={if voice.is_muted { icons.volume_x } else { icons.volume_2 }}/>
+  </button>
 }
 
 view DrillFor(worker: Worker) {

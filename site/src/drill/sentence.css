@@ -57,3 +57,15 @@ h1 {
 .word.focus { background: #ffe680 }
 .word.earned { background: #d3f0d9; color: var(--right) }
 .word.missed { background: #fde0db; color: var(--wrong); text-decoration: underline wavy 2px }
+
+.listen {
+  flex: none;
+  width: clamp(2.5rem, 5vw, 3.2rem);
+  height: clamp(2.5rem, 5vw, 3.2rem);
+  padding: 0;
+  border-radius: 50%;
+  background: #e1f2f8;
+  color: var(--primary-text);
+}
+
+.listen > :global(svg) { width: 55%; height: 55% }

@@ -1,10 +1,21 @@
 // The foreman's instruction. Each word in it is a button that asks for its meaning.
+import icons { Icon }
 import ../art/foreman { Foreman, Mood }
 import ../rules/round { Round }
 import ../rules/words { Word }
+import ./voice { Voice }
 
 pub view Sentence(round: Round, on.look_up: Word) {
   live instruction = round.instruction()
+
+  task announce {
+    if not round.is_done { voice.mention(@instruction.spoken()) }
+  }
+
+  fn look_up(word: Word) {
+    voice.mention(@instruction.spell(word))
+    on.look_up(word)
+  }
 
   <div class="sentence">
     <Foreman mood={mood_in(round)}/>
@@ -19,13 +30,16 @@ pub view Sentence(round: Round, on.look_up: Word) {
             }
             class.missed={round.mistakes.any(mistake => mistake.word == word)}
             class.earned={round.earned.has(word)}
-            on.click={on.look_up(word)}
+            on.click={look_up(word)}
           >
             {@instruction.spell(word)}
           </button>
           if @instruction.has_arrow_after(word) { " →" }
         }
       </h1>
+      <button class="listen" aria-label="Listen" on.click={Voice.say(@instruction.spoken())}>
+        <Icon name={icons.ear}/>
+      </button>
     </div>
   </div>
 }

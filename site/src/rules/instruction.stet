@@ -71,6 +71,9 @@ pub fn Instruction.has_arrow_after(self, word: Word) -> Bool {
   word is :thing(_) and @landmark is not none and @relation is none
 }
 
+// This leaves out the arrow, which a voice would read as two more words.
+pub fn Instruction.spoken(self) -> Text { @text().replace(" →", ",") }
+
 pub fn Instruction.text(self) -> Text {
   @words().map(word => @spell(word) + if @has_arrow_after(word) { " →" } else { "" }).join(" ")
 }
