@@ -12,7 +12,7 @@
 }
 
 /* The one button on each screen that moves things on. */
-button.hi-vis {
+:is(a, button).hi-vis {
   border: 2px solid var(--ink);
   background: var(--hi-vis);
   box-shadow: 0 4px 0 var(--ink);
@@ -21,7 +21,7 @@ button.hi-vis {
   font-weight: 700;
 }
 
-button.hi-vis:active { translate: 0 3px; box-shadow: 0 1px 0 var(--ink) }
+:is(a, button).hi-vis:active { translate: 0 3px; box-shadow: 0 1px 0 var(--ink) }
 
 /* The drawings share one pen. */
 .ink {

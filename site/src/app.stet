@@ -7,12 +7,13 @@ import ./drill/drill { Drill }
 import ./drill/voice { BrowserVoice, Voice }
 import ./gate { Gate }
 import ./rules/words { scored_words }
+import ./word_list { WordList }
 
 const config = site.Config { base: "./" }
 
 with Voice = BrowserVoice {}
 
-type Screen = gate | drill
+type Screen = gate | drill | words
 
 view Page(screen: Screen = :gate, worker: Text = "") at "/" {
   live learner = crew.find(worker)
@@ -27,6 +28,7 @@ view Page(screen: Screen = :gate, worker: Text = "") at "/" {
     </header>
     match (screen, @learner) {
       (:drill, some(found)) => <DrillFor worker={found}/>
+      (:words, some(found)) => <WordList worker={found}/>
       else => if screen == :gate or not crew.is_loading { <Gate/> }
     }
   </div>
@@ -38,6 +40,7 @@ view WorkerBar(worker: Worker) {
   <strong class="name"><bdi>{worker.name}</bdi></strong>
   <progress aria-label="Words learned" max={scored_words.size} value={@learned}></progress>
   <span class="score">"★ {@learned} / {scored_words.size}"</span>
+  <a href="?screen=words&worker={worker.id}"><Icon name={icons.building}/>"My words"</a>
   <button
     class="plain"
     aria-label="Mute"

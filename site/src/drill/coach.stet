@@ -5,7 +5,7 @@ import ../crew
 import ../rules/judge { Mistake }
 import ../rules/learner { Learner }
 import ../rules/round { Round }
-import ../rules/words { Word }
+import ../rules/words { Word, scored_words }
 
 type Advice = tip | meaning(Word, label: Text) | correction(Mistake) | praise
 
@@ -67,7 +67,11 @@ view Correction(mistake: Mistake, language: Str) {
 
 view Praise(learner: Learner) {
   <div class="praise">
-    <strong><Icon name={icons.thumbs_up}/>"Good job!"</strong>
+    if learner.progress.learned_count() == scored_words.size {
+      <strong><Icon name={icons.trophy}/>"You know every word!"</strong>
+    } else {
+      <strong><Icon name={icons.thumbs_up}/>"Good job!"</strong>
+    }
     <ul>
       for word in learner.round.earned key word.text() {
         is_learned = learner.progress.standing(word) == :learned

@@ -80,8 +80,8 @@ test "someone who does just what each sentence says learns all 27 words, meeting
     for word in new_words { seen.add(word) }
 
     carry_out(tab, read_order(tab))
+    if tab.is_visible("You know every word!") { break }
     expect tab.is_visible("Good job!")
-    if tab.texts(css(".score")) == ["★ 27 / 27"] { break }
     tab.click("Next")
   }
 

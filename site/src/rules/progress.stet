@@ -22,13 +22,8 @@ pub Progress is Json
 
 pub fn Progress.new() -> Progress { Progress {} }
 
-pub table Standing | title: Str {
-  unmet            | "Not met yet"
-  met              | "Met"
-  learning         | "Learning"
-  mixed_up         | "Mixed up"
-  learned          | "Learned"
-}
+// A helper word is only ever `met`, since it's never scored.
+pub type Standing = unmet | met | learning | mixed_up | learned
 
 pub fn Progress.has_met(self, word: Word) -> Bool { @records.has(word) }
 

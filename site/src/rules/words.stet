@@ -67,12 +67,12 @@ pub type Word =
   | the
 
 pub table Kind | title: Str {
-  number       | "Number"
-  size         | "Size"
-  thing        | "Object"
-  relation     | "Place"
-  landmark     | "Landmark"
-  helper       | "Helper"
+  number       | "Numbers"
+  size         | "Sizes"
+  thing        | "Things"
+  relation     | "Places"
+  landmark     | "Landmarks"
+  helper       | "Helpers"
 }
 
 pub fn Word.kind(self) -> Kind {

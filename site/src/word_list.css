@@ -1,0 +1,65 @@
+.word-list {
+  display: grid;
+  grid-template-columns: 16rem minmax(0, 1fr);
+  align-items: start;
+  gap: 2.5rem;
+  padding: 1.5rem var(--page-margin) 3rem;
+}
+
+aside { position: sticky; top: 1.5rem; display: grid; gap: 1rem }
+aside > :global(svg) { width: 100%; border: 2px solid var(--ink); border-radius: 16px }
+aside > div { display: grid; align-content: center; gap: 0.4rem }
+
+h1 { overflow-wrap: anywhere }
+p { margin: 0 }
+.total { font-size: 1.1rem; font-weight: 700 }
+a { height: 3rem; margin-top: 0.6rem }
+
+.groups { display: grid; gap: 1.25rem }
+h2 { margin: 0 0 0.5rem; font-size: 1.05rem }
+
+ul {
+  display: grid;
+  grid-template-columns: repeat(auto-fill, minmax(5.6rem, 1fr));
+  gap: 0.5rem;
+  margin: 0;
+  padding: 0;
+  list-style: none;
+}
+
+li {
+  --picture-width: 100%;
+  display: flex;
+  flex-direction: column;
+  align-items: center;
+  margin: 0;
+  padding: 0.3rem;
+  border: 2px solid #e2d8c3;
+  border-radius: var(--radius);
+  background: #fff;
+  line-height: 1.25;
+  text-align: center;
+  overflow-wrap: anywhere;
+}
+
+strong { margin-top: 0.25rem }
+.hint { color: var(--primary-text) }
+small { margin-top: auto; padding-top: 0.25rem; font-weight: 600 }
+
+[data-standing="unmet"] {
+  justify-content: center;
+  min-height: 5.6rem;
+  border-style: dashed;
+  background: none;
+  color: #a99d86;
+}
+
+[data-standing="learned"] { border-color: var(--right) }
+[data-standing="learned"] small { color: var(--right) }
+[data-standing="mixed_up"] { border-color: var(--wrong) }
+[data-standing="mixed_up"] small { color: var(--wrong) }
+
+@media (max-width: 48rem) {
+  .word-list { grid-template-columns: minmax(0, 1fr); gap: 1.5rem }
+  aside { position: static; grid-template-columns: 8rem minmax(0, 1fr) }
+}

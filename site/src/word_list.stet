@@ -1,0 +1,70 @@
+// The screen that shows how a worker stands with each word.
+import icons { Icon }
+import ./art/tower { Tower }
+import ./art/word_picture { WordPicture }
+import ./crew { Worker }
+import ./rules/progress { Progress, streak_to_learn }
+import ./rules/words { Kind, Word, course, scored_words }
+
+pub view WordList(worker: Worker) {
+  live history = worker.learner.progress
+  live learned = @history.learned_count()
+
+  <main class="word-list">
+    <aside>
+      <Tower built={@learned} planned={scored_words.size}/>
+      <div>
+        <h1><bdi>{worker.name}</bdi></h1>
+        <p class="total">"{@learned} of {scored_words.size} words learned"</p>
+        <p class="muted">
+          "Get a word right {streak_to_learn} times in a row, with no help, to build a floor."
+        </p>
+        <a class="button hi-vis" href="?screen=drill&worker={worker.id}">
+          "To the yard" <Icon name={icons.arrow_right}/>
+        </a>
+      </div>
+    </aside>
+    <div class="groups">
+      for kind in Kind.all {
+        <section>
+          <h2>{kind.title}</h2>
+          <ul>
+            for word in course if word.kind() == kind key word.text() {
+              <Tile word={word} history={@history} language={worker.language}/>
+            }
+          </ul>
+        </section>
+      }
+    </div>
+  </main>
+}
+
+// A word stays hidden until the drill brings it in.
+view Tile(word: Word, history: Progress, language: Str) {
+  <li data-standing={history.standing(word).name}>
+    if history.has_met(word) {
+      <WordPicture word={word}/>
+      <strong>{word.text()}</strong>
+      if crew.hints.hint(language, word) is some(hint) { <bdi class="hint">{hint}</bdi> }
+      <small>{status_of(word, history)}</small>
+    } else {
+      <Icon name={icons.lock}/>
+      <small class="sr-only">{status_of(word, history)}</small>
+    }
+  </li>
+}
+
+fn status_of(word: Word, history: Progress) -> Text {
+  record = history.record(word)
+  match history.standing(word) {
+    :unmet => "Not met yet"
+    :met => "Not scored"
+    :mixed_up => if record.review?.taken_for is some(decoy) {
+      "Taken for “{decoy.text()}”"
+    } else {
+      "Mixed up"
+    }
+    :learning => "{record.streak} of {streak_to_learn}"
+    :learned => "★ Learned"
+  }
+}
