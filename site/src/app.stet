@@ -6,6 +6,7 @@ import ./crew { Worker }
 import ./drill/drill { Drill }
 import ./drill/voice { BrowserVoice, Voice }
 import ./gate { Gate }
+import ./office/office { Office }
 import ./rules/words { scored_words }
 import ./word_list { WordList }
 
@@ -13,7 +14,7 @@ const config = site.Config { base: "./" }
 
 with Voice = BrowserVoice {}
 
-type Screen = gate | drill | words
+type Screen = gate | drill | words | office
 
 view Page(screen: Screen = :gate, worker: Text = "") at "/" {
   live learner = crew.find(worker)
@@ -24,11 +25,18 @@ view Page(screen: Screen = :gate, worker: Text = "") at "/" {
       <a class="brand" href="/" aria-label="Site Words by Doing">
         <Icon name={icons.hard_hat}/><span>"Site Words by Doing"</span>
       </a>
-      if @learner is some(found) { <WorkerBar worker={found}/> }
+      if @learner is some(found) {
+        <WorkerBar worker={found}/>
+      } else if screen == :office {
+        <a href="/"><Icon name={icons.users}/>"Back to the drill"</a>
+      } else {
+        <a href="?screen=office"><Icon name={icons.clipboard_list}/>"Office"</a>
+      }
     </header>
     match (screen, @learner) {
       (:drill, some(found)) => <DrillFor worker={found}/>
       (:words, some(found)) => <WordList worker={found}/>
+      (:office, _) => <Office/>
       else => if screen == :gate or not crew.is_loading { <Gate/> }
     }
   </div>

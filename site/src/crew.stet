@@ -42,3 +42,9 @@ pub fn enroll(name: Str, language: Str) -> Text {
 pub fn play(id: Str, step: Step) {
   @saved_workers.change(id, worker => worker.learner.apply(step))
 }
+
+pub fn set_language(id: Str, language: Str) {
+  @saved_workers.change(id, worker => worker.language = language)
+}
+
+pub fn remove(id: Str) { @saved_workers.remove(id) }

@@ -14,6 +14,11 @@ pub fn start() -> BrowserTab {
   tab
 }
 
+pub fn go_to_office(tab: BrowserTab) {
+  tab.click("Site Words by Doing")
+  tab.click("Office")
+}
+
 // This uses the keys, since a pointer in the yard needs a real browser, which is much slower.
 pub fn carry(tab: BrowserTab, piece: Str, place: Str) {
   tab.press_in("Store: {piece}", "enter")

@@ -20,6 +20,8 @@ pub fn Learner.new(seed: Int) -> Learner {
   Learner { progress, round: first }
 }
 
+pub fn Learner.scenes_done(self) -> Int { @scene_number - Int(not @round.is_done) }
+
 pub fn Learner.apply(edit self, step: Step) {
   // Whatever the learner does, a word's credit changes only if the scene had a decoy for it.
   claim every word: Word {

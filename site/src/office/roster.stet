@@ -1,0 +1,106 @@
+// The office's view of its workers, and of the words that they find hard.
+import fields
+import icons { Icon }
+import extra/data_table { DataTable }
+import widgets/dialog
+import ../art/word_picture { WordPicture }
+import ../crew { Worker }
+import ../hints/language_select { LanguageSelect }
+import ./report
+
+const hard_words_shown = 8
+
+data Row { id: Text, name: Text, language: Text, scenes: Int, learned: Int, mixed_up: Text }
+pub Row is fields.Fields
+
+fn row_for(worker: Worker) -> Row {
+  history = worker.learner.progress
+  Row {
+    id: worker.id,
+    name: worker.name,
+    language: worker.language,
+    scenes: worker.learner.scenes_done(),
+    learned: history.learned_count(),
+    mixed_up: history.words_that_are(:mixed_up).map(word => word.text()).join(", "),
+  }
+}
+
+const columns = [
+  data_table.column("name", "Name"),
+  data_table.column("language", "Language"),
+  data_table.column("scenes", "Scenes done", numeric: true),
+  data_table.column("learned", "Words learned", numeric: true),
+  data_table.column("mixed_up", "Mixed up now"),
+  data_table.actions_column("Remove"),
+]
+
+pub view Roster() {
+  live rows = crew.workers.map(worker => row_for(worker))
+  live table = data_table.table(
+    @rows,
+    row => row.id,
+    columns,
+    default_sort: "name",
+    is_loading: crew.is_loading,
+  )
+
+  <DataTable
+    table={@table}
+    label="Workers"
+    empty="Nobody has started the drill on this device yet."
+  >
+    view cell(row, field) {
+      match field {
+        "name" => <a href="?screen=words&worker={row.id}"><bdi>{row.name}</bdi></a>
+        "language" => <LanguageSelect
+          aria-label="Language of {row.name}"
+          language={row.language}
+          on.choose={crew.set_language(row.id, value)}
+        />
+        "actions" => <button
+          class="ghost icon"
+          aria-label="Remove {row.name}"
+          on.click={await remove(row)}
+        >
+          <Icon name={icons.trash}/>
+        </button>
+        else => "{@table.cell_text(row, field)}"
+      }
+    }
+  </DataTable>
+  <HardWords/>
+}
+
+fn remove(row: Row) {
+  detail = "Their progress will be erased from this device."
+  if await dialog.confirm(
+    "Remove {row.name}?",
+    detail: detail,
+    accept: "Remove",
+    is_destructive: true,
+  ) {
+    crew.remove(row.id)
+  }
+}
+
+view HardWords() {
+  live tallies = report.hard_words(crew.workers.map(worker => worker.learner.progress))
+
+  <section>
+    <h2>"Hardest words"</h2>
+    if @tallies.is_empty() { <p class="muted">"No word has been misunderstood yet."</p> }
+    <ol>
+      for rank, tally in @tallies if rank < hard_words_shown key tally.word.text() {
+        <li>
+          <WordPicture word={tally.word}/>
+          <div>
+            <strong>{tally.word.text()}</strong>
+            <small>
+              "{tally.workers.with_noun("worker", "workers")}, {tally.mistakes.with_noun("mistake", "mistakes")}"
+            </small>
+          </div>
+        </li>
+      }
+    </ol>
+  </section>
+}

@@ -1,0 +1,55 @@
+import test_tabs { BrowserTab, css, open_tab }
+import ../pages { carry, enroll, finish_scenes, go_to_office, start }
+
+with test_tabs
+
+// Jomar has finished two scenes. Bilal has finished one, and then taken a pipe for a bucket.
+fn office_with_two_workers() -> BrowserTab {
+  tab = start()
+  finish_scenes(tab, 2)
+  tab.click("Site Words by Doing")
+  enroll(tab, "Bilal", "Urdu")
+  finish_scenes(tab, 1)
+  carry(tab, "long pipe", "on the mat")
+  tab.click("Check")
+  go_to_office(tab)
+  tab
+}
+
+fn column(tab: BrowserTab, number: Int) -> List<Text> {
+  tab.texts(css("tbody tr > :nth-child({number})"))
+}
+
+test "an empty office says so" {
+  tab = open_tab("/?screen=office")
+  expect tab.is_visible("Nobody has started the drill on this device yet.")
+  expect tab.is_visible("No word has been misunderstood yet.")
+}
+
+test "the office sees each worker's figures, and the words that trip them" {
+  tab = office_with_two_workers()
+  expect column(tab, 1) == ["Bilal", "Jomar"]
+  expect column(tab, 3) == ["1", "2"] and column(tab, 4) == ["0", "0"]
+  expect column(tab, 5) == ["bucket", ""]
+  expect tab.texts(css("ol strong")) == ["bucket"]
+  expect tab.texts(css("ol small")) == ["1 worker, 1 mistake"]
+}
+
+test "a worker's language can be changed" {
+  tab = office_with_two_workers()
+  tab.type("Language of Bilal", "Arabic")
+  tab.click("Bilal")
+  tab.click("To the yard")
+  expect tab.texts(css(".hint")) == ["دلو", "ماسورة"]
+}
+
+test "a worker is removed only once that's confirmed" {
+  tab = office_with_two_workers()
+  tab.click("Remove Bilal")
+  tab.press("escape")
+  expect column(tab, 1) == ["Bilal", "Jomar"]
+  tab.click("Remove Bilal")
+  tab.click(css("dialog .danger"))
+  tab.reload()
+  expect column(tab, 1) == ["Jomar"] and tab.is_visible("No word has been misunderstood yet.")
+}
