@@ -5,6 +5,7 @@ import storage
 import unicode
 import ./hints/sheet
 import ./rules/learner { Learner, Step }
+import ./rules/words { Word }
 
 // A worker whose language is "" gets pictures alone.
 pub data Worker { key id: Text, name: Text, language: Text, learner: Learner }
@@ -48,3 +49,18 @@ pub fn set_language(id: Str, language: Str) {
 }
 
 pub fn remove(id: Str) { @saved_workers.remove(id) }
+
+pub fn set_hint(language: Str, word: Word, hint: Str) {
+  @saved_hints.change(book => book.set_hint(language, word, hint))
+}
+
+// Returns the name that the language is kept under.
+pub fn add_language(name: Str) -> Text { @saved_hints.change(book => book.add_language(name)) }
+
+pub fn remove_language(language: Str) {
+  @saved_hints.change(book => book.remove_language(language))
+}
+
+pub fn merge_sheet(text: Str) -> sheet.Merged {
+  @saved_hints.change(book => sheet.merge(edit book, text))
+}

@@ -1,0 +1,75 @@
+import test_tabs { BrowserTab, css, open_tab, role }
+import ../pages { enroll, go_to_office, start }
+
+with test_tabs
+
+fn open_editor(tab: BrowserTab) {
+  go_to_office(tab)
+  tab.click(role(:tab, "Hints"))
+}
+
+fn open_sheet(tab: BrowserTab, contents: [u8]) {
+  tab.add_file("hints.csv", "text/csv", contents)
+  tab.type(css("input[type=file]"), "hints.csv")
+}
+
+test "a hint that the office enters in a new language reaches a worker who speaks it" {
+  tab = open_tab("/")
+  open_editor(tab)
+  tab.type("New language", "Swahili")
+  tab.click("Add")
+  expect tab.is_visible("Swahili: 0 of 29 hints")
+  tab.type("pipe", "bomba la maji")
+  expect tab.is_visible("Swahili: 1 of 29 hints")
+
+  tab.reload()
+  tab.click("Back to the drill")
+  enroll(tab, "Baraka", "Swahili")
+  expect tab.texts(css(".hint")) == ["bomba la maji"]
+}
+
+test "adding a language again opens it, and keeps its hints" {
+  tab = open_tab("/")
+  open_editor(tab)
+  tab.type("New language", " tagalog")
+  tab.press("enter")
+  expect tab.is_visible("Tagalog: 29 of 29 hints") and tab.value("behind") == "sa likod ng"
+}
+
+test "a worker whose language is removed still gets the picture" {
+  tab = start()
+  open_editor(tab)
+  tab.type("Language", "Tagalog")
+  tab.click("Remove Tagalog")
+  tab.click(css("dialog .danger"))
+  expect tab.is_visible("Arabic: 29 of 29 hints")
+  tab.click("Back to the drill")
+  tab.click("Jomar")
+  expect tab.count(css(".hint")) == 0 and tab.count(css(".coach [data-word=pipe]")) == 1
+}
+
+test "a spreadsheet carries the hints to another device" {
+  tab = open_tab("/")
+  open_editor(tab)
+  tab.type("bag", "شوال")
+  tab.click("Save as a spreadsheet")
+
+  phone = open_tab("/", browser: "phone")
+  open_editor(phone)
+  expect phone.value("bag") == "كيس"
+  open_sheet(phone, tab.downloads()[0].body)
+  expect phone.is_visible("Read 174 hints.") and phone.value("bag") == "شوال"
+}
+
+test "a file that can't be used, wholly or in part, is explained" {
+  tab = open_tab("/")
+  open_editor(tab)
+  (contents, complaint) = each(
+    ("name,wage\n".bytes, "That isn't a sheet of hints."),
+    ([u8(0xff), 0xfe, 0x77][..], "That file can't be read."),
+    ("word,Urdu\nhammer,x\n".bytes, "Read 0 hints. Skipped 1 row"),
+  )
+
+  open_sheet(tab, contents)
+  expect tab.has_text(css(".toast"), complaint) and tab.is_visible("Arabic: 29 of 29 hints")
+}

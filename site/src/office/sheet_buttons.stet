@@ -1,0 +1,48 @@
+// Saves the hints as a spreadsheet, and reads them back from one.
+import browser
+import icons { Icon }
+import uploads
+import widgets/toasts
+import ../crew
+import ../hints/sheet { Merged }
+
+pub view SheetButtons() {
+  <div class="row end">
+    <button on.click={Files.download(File([sheet.write(crew.hints)], "site-words-hints.csv"))}>
+      <Icon name={icons.download}/>"Save as a spreadsheet"
+    </button>
+    <uploads.FileButton
+      accept=".csv,text/csv"
+      multiple={false}
+      on.files={for file in value { open_sheet(file) }}
+    >
+      <Icon name={icons.upload}/>"Open a spreadsheet"
+    </uploads.FileButton>
+  </div>
+}
+
+action open_sheet(file: File) {
+  queue if running
+
+  text = await Files.read_text(file)
+    else return toasts.show("That file can't be read. Save it as “CSV UTF-8”.", kind: :error)
+
+  merged = crew.merge_sheet(text) catch _ {
+    return toasts.show(
+      "That isn't a sheet of hints. Save one from here to see how it's laid out.",
+      kind: :error,
+    )
+  }
+
+  toasts.show(
+    summary(merged),
+    kind: if merged.unknown_words.is_empty() { :success } else { :warning },
+  )
+}
+
+fn summary(merged: Merged) -> Text {
+  read = "Read {merged.hint_count.with_noun("hint", "hints")}."
+  first = merged.unknown_words.first() else return read
+  rows = merged.unknown_words.size.with_noun("row", "rows")
+  "{read} Skipped {rows} that the drill has no word for, such as “{first}”."
+}
