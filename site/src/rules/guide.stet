@@ -8,14 +8,17 @@ pub fn next_move(round: Round) -> Move? {
 
   instruction = round.instruction()
   if judge.accepts(instruction, round.arrangement) { return none }
-  wrong = round.arrangement.first_where(placed => {
-    not placed.piece.fits(instruction) or not placed.spot.fits(instruction)
-  })
-
-  if (wrong else round.arrangement.get(instruction.fewest())) is some(unwanted) {
-    return Move { piece: unwanted.piece, from: unwanted.spot, to: none }
+  (arrangement, wanted) = (round.arrangement, judge.solution(instruction, round.scene())[0])
+  if arrangement.first_where(placed => not placed.piece.fits(instruction)) is some(wrong) {
+    return Move { piece: wrong.piece, from: wrong.spot, to: none }
   }
 
-  wanted = judge.solution(instruction, round.scene())[0]
-  Move { piece: wanted.piece, from: none, to: wanted.spot }
+  // From here on, every piece in the yard is of the right kind.
+  astray = arrangement.first_where(placed => not placed.spot.fits(instruction))
+  if arrangement.size > instruction.fewest() {
+    spare = astray else arrangement[0]
+    return Move { piece: spare.piece, from: spare.spot, to: none }
+  }
+
+  Move { piece: astray?.piece else wanted.piece, from: astray?.spot, to: wanted.spot }
 }

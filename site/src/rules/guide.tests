@@ -19,3 +19,14 @@ test "the guide leads from any muddle to a right answer" (
   played.check(edit progress)
   expect played.is_done
 }
+
+test "a right piece in a wrong place goes straight to the right one" {
+  var progress = Progress()
+  for word in course { progress.meet(word) }
+  var played = round.deal(edit progress, none, 1)
+  wanted = judge.solution(played.instruction(), played.scene())[0]
+  elsewhere = played.scene().landmarks.first_where(it => it != played.instruction().landmark)
+  astray = Spot.by(elsewhere else panic("there are two landmarks"), :left)
+  played.move(Move { piece: wanted.piece, from: none, to: astray })
+  expect next_move(played) == Move { piece: wanted.piece, from: astray, to: wanted.spot }
+}

@@ -40,7 +40,8 @@ table patch_area(landmark: Landmark, patch: Patch) -> Area {
 }
 
 // The bays are side by side under a strip of sky. In a tall window, they're one above the other.
-pub data Layout { scene: Scene, is_tall: Bool }
+// `any_side_will_do` is true when the instruction names a landmark but no relation to it.
+pub data Layout { scene: Scene, is_tall: Bool, any_side_will_do: Bool = false }
 
 fn Layout.is_stacked(self) -> Bool { @is_tall and @scene.landmarks.size > 1 }
 
@@ -107,12 +108,14 @@ pub fn Layout.point_at(self, position: Point, width: F64, height: F64) -> Point 
 pub type Target = store | spot(Spot)
 
 // Where a piece lands if it's let go at this point. Nobody has to hit a patch exactly, since the
-// nearest one takes it. But a piece that's dropped on a mixer's drum mustn't slide into a place
-// that the learner never chose, so it lands nowhere, and nor does one that's dropped in the sky.
+// nearest one takes it. But where the side matters, a piece that's dropped on a mixer's drum
+// mustn't slide into a place that the learner never chose, so it lands nowhere, and nor does one
+// that's dropped in the sky.
 pub fn Layout.target_at(self, point: Point) -> Target? {
   if point.y >= @store_top() { return :store }
   if point.y < @horizon() { return none }
   nearest = try @spots().min_by(spot => @area(spot).distance_to(point))
+  if @any_side_will_do { return :spot(nearest) }
   is_on_landmark = @scene.landmarks.any(landmark => {
     landmark_body.moved_by(@bay(landmark)).distance_to(point) == 0.0
   })

@@ -13,7 +13,12 @@ import ./pointer { Pointer }
 // `suggestion` is a move to act out for the learner.
 pub view Yard(round: Round, is_tall: Bool, suggestion: Move?, on.move: Move) {
   var grasp = Hand()
-  live plan = Layout { scene: round.scene(), is_tall }
+  live plan = Layout {
+    scene: round.scene(),
+    is_tall,
+    any_side_will_do: round.instruction().relation is none,
+  }
+
   live held = @grasp.held()
   live aim = if @grasp.dragged_to is some(point) { @plan.target_at(point) } else { none }
 
