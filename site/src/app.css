@@ -37,7 +37,8 @@ button > :global(svg) { width: 1.3rem; height: 1.3rem }
 
 .brand { margin-right: auto; color: var(--hi-vis); font-size: 1.1rem; font-weight: 800 }
 .brand > :global(svg) { width: 1.6rem; height: 1.6rem; padding: 0; background: none; color: inherit }
-.name { overflow: hidden; text-overflow: ellipsis }
+.name { min-width: 0 }
+.name bdi { overflow: hidden; text-overflow: ellipsis }
 
 progress { flex: none; width: 9rem; background: #625a53 }
 progress::-webkit-progress-bar { background: #625a53 }

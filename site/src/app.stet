@@ -28,7 +28,7 @@ view Page(screen: Screen = :gate, worker: Text = "") at "/" {
       if @learner is some(found) {
         <WorkerBar worker={found}/>
       } else if screen == :office {
-        <a href="/"><Icon name={icons.users}/>"Back to the drill"</a>
+        <a href="/"><Icon name={icons.users}/>"The drill"</a>
       } else {
         <a href="?screen=office"><Icon name={icons.clipboard_list}/>"Office"</a>
       }
@@ -45,7 +45,9 @@ view Page(screen: Screen = :gate, worker: Text = "") at "/" {
 view WorkerBar(worker: Worker) {
   live learned = worker.learner.progress.learned_count()
 
-  <strong class="name"><bdi>{worker.name}</bdi></strong>
+  <a class="name" href="/" aria-label="Change worker">
+    <Icon name={icons.users}/><bdi>{worker.name}</bdi>
+  </a>
   <progress aria-label="Words learned" max={scored_words.size} value={@learned}></progress>
   <span class="score">"★ {@learned} / {scored_words.size}"</span>
   <a href="?screen=words&worker={worker.id}"><Icon name={icons.building}/>"My words"</a>

@@ -16,6 +16,7 @@ live saved_hints = storage.slot("hints", sheet.starter())
 
 pub live is_loading = @saved_workers.is_loading
 pub live workers = @saved_workers.all.values().sorted_by(worker => unicode.name_key(worker.name))
+pub live unreadable_count = @saved_workers.unreadable.size
 pub live hints = @saved_hints.value
 
 pub fn find(id: Str) -> Worker? { @saved_workers.all.get(id) }

@@ -16,7 +16,7 @@ test "a name that's blank or taken is refused, with a reason" {
 test "each worker has their own yard and their own language" {
   tab = start()
   carry(tab, "long pipe", "on the mat")
-  tab.click("Site Words by Doing")
+  tab.click("Change worker")
   enroll(tab, "Bilal", "Urdu")
   expect on_mat(tab) == "" and tab.texts(css(".hint")) == ["پائپ"]
 

@@ -3,6 +3,7 @@ import icons { Icon }
 import ./art/tower { Tower }
 import ./art/word_picture { WordPicture }
 import ./crew { Worker }
+import ./hints/language_select { LanguageSelect }
 import ./rules/progress { Progress, streak_to_learn }
 import ./rules/words { Kind, Word, course, scored_words }
 
@@ -19,6 +20,13 @@ pub view WordList(worker: Worker) {
         <p class="muted">
           "Get a word right {streak_to_learn} times in a row, with no help, to build a floor."
         </p>
+        <label>
+          "My language"
+          <LanguageSelect
+            language={worker.language}
+            on.choose={crew.set_language(worker.id, value)}
+          />
+        </label>
         <a class="button hi-vis" href="?screen=drill&worker={worker.id}">
           "To the yard" <Icon name={icons.arrow_right}/>
         </a>

@@ -14,7 +14,7 @@ test "the list shows the words that have been met, and hides the rest" {
   tab = start()
   finish_scenes(tab, 3)
   tab.click("My words")
-  expect tiles(tab) == ["two: 0 of 3", "pipe: 1 of 3", "bucket: 0 of 3"]
+  expect tiles(tab) == ["one: 0 of 3", "pipe: 1 of 3", "bucket: 0 of 3"]
   expect tab.count(css("[data-standing=unmet]")) == 26
   expect tab.is_visible("0 of 27 words learned") and tab.count(css(".floor")) == 0
 }
@@ -38,4 +38,11 @@ test "the tower has a floor for each word that's learned" {
   expect learned > 1 and tab.count(css(".floor")) == learned
   expect tab.is_visible("{learned} of 27 words learned")
   expect tab.texts(css(".score")) == ["★ {learned} / 27"]
+}
+
+test "a worker can change their own language" {
+  tab = start()
+  tab.click("My words")
+  tab.type("My language", "Arabic")
+  expect tab.texts(css(".hint")) == ["ماسورة"]
 }

@@ -11,7 +11,7 @@ pub view Tower(built: Int, planned: Int) {
     role="img"
     aria-label="A tower with {built} of its {planned} floors"
   >
-    <g transform="scale(0.8)"><Skyline/></g>
+    <g transform="translate(110 0) scale(0.8)"><Skyline/></g>
     <rect x="-130" width="260" height="20" fill="#ecd6a8"/>
     for level in 0..planned { <Floor level={level} is_built={level < built}/> }
     if built == planned {

@@ -25,10 +25,10 @@ ul { margin: 0; padding: 0; list-style: none }
 .word-card strong { font-size: clamp(1.05rem, 2.2vw, 1.6rem); white-space: nowrap }
 
 .hint { color: var(--primary-text); font-size: clamp(0.95rem, 1.8vw, 1.3rem); font-weight: 600 }
+.hint { max-height: 2.5em; overflow: auto; overflow-wrap: anywhere }
 
 .asked small { color: var(--right) }
 .asked > :global(.word-picture) { outline: 3px solid var(--right) }
-.taken { flex: none }
 .taken small { color: var(--wrong) }
 .taken > :global(.word-picture) { outline: 3px solid var(--wrong) }
 

@@ -4,7 +4,8 @@ p { max-width: 46rem; margin: 0 0 1rem }
 form { display: flex; flex-wrap: wrap; align-items: end; gap: 0.75rem 1.5rem }
 
 form { gap: 0.5rem; margin: 0 }
-form > * { margin: 0 }
+form > * { align-self: end; margin: 0 }
+h2 { margin: 0 }
 
 header {
   display: flex;

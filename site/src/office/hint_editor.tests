@@ -23,7 +23,7 @@ test "a hint that the office enters in a new language reaches a worker who speak
   expect tab.is_visible("Swahili: 1 of 29 hints")
 
   tab.reload()
-  tab.click("Back to the drill")
+  tab.click("The drill")
   enroll(tab, "Baraka", "Swahili")
   expect tab.texts(css(".hint")) == ["bomba la maji"]
 }
@@ -43,7 +43,7 @@ test "a worker whose language is removed still gets the picture" {
   tab.click("Remove Tagalog")
   tab.click(css("dialog .danger"))
   expect tab.is_visible("Arabic: 29 of 29 hints")
-  tab.click("Back to the drill")
+  tab.click("The drill")
   tab.click("Jomar")
   expect tab.count(css(".hint")) == 0 and tab.count(css(".coach [data-word=pipe]")) == 1
 }

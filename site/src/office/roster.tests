@@ -53,3 +53,11 @@ test "a worker is removed only once that's confirmed" {
   tab.reload()
   expect column(tab, 1) == ["Jomar"] and tab.is_visible("No word has been misunderstood yet.")
 }
+
+test "a damaged record is reported, and costs nobody else their progress" {
+  tab = office_with_two_workers()
+  tab.store_file("workers/damaged", "\{".bytes)
+  tab.reload()
+  expect column(tab, 1) == ["Bilal", "Jomar"]
+  expect tab.has_text(css(".alert"), "1 saved record couldn't be read")
+}

@@ -25,7 +25,7 @@ test "new words come in the course's order, but wait while two have no credit" {
   expect Progress().next_focus(none) == pipe
   expect with_credits([0]).next_focus(pipe) == bucket
   expect with_credits([0, 0]).next_focus(bucket) == pipe
-  expect with_credits([1, 0]).next_focus(pipe) == :number(:two)
+  expect with_credits([1, 0]).next_focus(pipe) == :number(:one)
 }
 
 test "new words wait while five are still being learned" {
@@ -40,7 +40,7 @@ test "a misunderstood word comes back at once with its hint, and after a rest wi
 
   progress.advance_review(bucket, false)
   expect progress.record(bucket).review == Review { taken_for: pipe, shows_hint: false }
-  expect progress.next_focus(bucket) == :number(:two)
+  expect progress.next_focus(bucket) == :number(:one)
   expect progress.next_focus(pipe) == bucket
 
   progress.advance_review(bucket, true)

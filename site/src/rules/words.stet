@@ -104,7 +104,7 @@ pub fn Word.text(self) -> Text {
 // Every word, in the order that a learner meets them. Each can be used in an instruction along with
 // earlier words alone, so the first instruction is just "Pipe", and they grow from there.
 pub const course: List<Word> = [
-  :thing(:pipe), :thing(:bucket), :number(:two), :number(:one),
+  :thing(:pipe), :thing(:bucket), :number(:one), :number(:two),
   :landmark(:mixer), :the, :relation(:behind), :put, :size(:short), :landmark(:truck),
   :relation(:in_front_of), :size(:long), :thing(:plank), :number(:three), :relation(:next_to),
   :thing(:brick), :size(:big), :size(:small), :relation(:on), :landmark(:bench), :relation(:under),
