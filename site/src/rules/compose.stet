@@ -4,9 +4,7 @@ import random { Rng }
 import ./instruction { Instruction }
 import ./progress { Progress, streak_to_learn }
 import ./scene { Piece, Scene }
-import ./words {
-  Adjective, Landmark, Number, Relation, Scale, Thing, Word, adjective_for, has_room,
-}
+import ./words { Adjective, Landmark, Number, Relation, Scale, Thing, Word, has_room }
 
 // `focus` is the word that it was built around. Nothing can make an Exercise that can't be done.
 pub type Exercise {
@@ -154,6 +152,7 @@ fn Brief.scene(self, instruction: Instruction, edit rng: Rng) -> Scene {
     prove scene.is_decoy(instruction, :landmark(named), :landmark(other))
   }
 
+  // The other thing is the decoy for the thing, as the other landmark is for the landmark.
   prove scene.is_decoy(instruction, :thing(instruction.thing), :thing(other_thing))
   proof other_decoys(scene, instruction)
   scene
@@ -167,25 +166,6 @@ proof fn other_decoys(scene: Scene, instruction: Instruction) {
     if instruction.has(word) and word.kind() is :number | :size | :relation {
       scene.offers_alternative(instruction, word)
     }
-  }
-
-  if instruction.number is some(number) {
-    prove scene.is_decoy(
-      instruction,
-      :number(number),
-      :number(if number == :one { :two } else { :one }),
-    )
-  }
-
-  if instruction.size is some(size) {
-    opposite = adjective_for(size.shape, if size.scale == :lesser { :greater } else { :lesser })
-    prove scene.stock.has(Piece { thing: instruction.thing, scale: opposite.scale })
-    prove scene.is_decoy(instruction, :size(size), :size(opposite))
-  }
-
-  if instruction.relation is some(relation) {
-    other: Relation = if relation == :behind { :next_to } else { :behind }
-    prove scene.is_decoy(instruction, :relation(relation), :relation(other))
   }
 }
 

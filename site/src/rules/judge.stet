@@ -21,10 +21,6 @@ pub fn accepts(instruction: Instruction, arrangement: [Placed]) -> Bool {
     fits_by_words(instruction, placed)
   }
 
-  proof if not has_intruder {
-    count_same(arrangement, it => is_right(instruction, it), it => it.spot.fits(instruction))
-  }
-
   delivered.all(placed => placed.piece.fits(instruction)) and is_enough(instruction, delivered.size)
 }
 
@@ -114,20 +110,13 @@ pub fn mistakes(instruction: Instruction, arrangement: [Placed]) -> List<Mistake
     .map(word => Mistake { word, taken_for: word_shown(answer, word) })
 }
 
+// An answer is refused exactly when it misreads one of the instruction's words.
 proof fn refusal_has_a_reason(instruction: Instruction, arrangement: [Placed]) {
   require not arrangement.is_empty()
 
   spec answer = answer_in(instruction, arrangement)
   claim accepts(instruction, arrangement) == every word: Word {
     not (instruction.has(word) and is_misread(instruction, answer, word))
-  }
-
-  if answer.all(placed => placed.piece.fits(instruction)) {
-    filter_all(answer, placed => placed.piece.fits(instruction))
-  }
-
-  if arrangement.all(placed => placed.spot.fits(instruction)) {
-    filter_all(arrangement, placed => placed.spot.fits(instruction))
   }
 
   prove every placed in answer {
