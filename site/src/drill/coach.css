@@ -54,3 +54,7 @@ ul { margin: 0; padding: 0; list-style: none }
 }
 
 .praise .learned { background: var(--hi-vis) }
+
+@media (max-width: 48rem) {
+  .word-card { flex: 1 }
+}
