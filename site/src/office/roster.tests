@@ -61,3 +61,12 @@ test "a damaged record is reported, and costs nobody else their progress" {
   expect column(tab, 1) == ["Bilal", "Jomar"]
   expect tab.has_text(css(".alert"), "1 saved record couldn't be read")
 }
+
+test "the office counts the same learned words as the worker sees" {
+  tab = start()
+  finish_scenes(tab, 16)
+  score = tab.texts(css(".score"))
+  go_to_office(tab)
+  expect column(tab, 3) == ["16"] and column(tab, 4) != ["0"]
+  expect score == ["★ {column(tab, 4)[0]} / 27"]
+}

@@ -116,3 +116,17 @@ test "a learner who often errs still meets one word at a time, and learns them a
 
   expect progress.learned_count() == scored_words.size
 }
+
+test "a review that shows its hint earns nothing for that word, and the next one does" {
+  var (_, progress) = start(busy_yard)
+  short = Word.size(:short)
+  progress.miss(Mistake { word: short, taken_for: :size(:long) })
+  for (purpose, credit) in [(Purpose.hinted_review, 0), (Purpose.review, 1)] {
+    var round = deal(edit progress, none, 1)
+    round.carry_out(round.instruction())
+    round.check(edit progress)
+    expect round.purpose == purpose and progress.record(short).credits == credit
+  }
+
+  expect progress.standing(short) == :learning
+}

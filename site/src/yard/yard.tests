@@ -51,3 +51,15 @@ test "what's drawn behind the mixer counts as behind it, on a desk or a phone" {
   tab.click("Check")
   expect tab.is_visible("Good job!")
 }
+
+test "a long or big piece is drawn much wider than a short or small one" {
+  tab = start()
+  finish_scenes(tab, 1)
+  for (greater, lesser) in [("long pipe", "short pipe"), ("big bucket", "small bucket")] {
+    expect drawn_width(tab, greater) > 1.5 * drawn_width(tab, lesser)
+  }
+}
+
+fn drawn_width(tab: BrowserTab, piece: Str) -> F64 {
+  tab.bounding_boxes(css("[aria-label='Store: {piece}'] .body"))[0].width
+}
