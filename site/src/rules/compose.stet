@@ -29,9 +29,11 @@ pub fn compose(progress: Progress, focus: Word, edit rng: Rng) -> Exercise {
     if result.instruction.has(word) { progress.has_met(word) or word == result.focus }
   }
 
-  // The scene hinges on its word, so it can't be done without knowing that word.
-  claim if result.instruction.has(result.focus) and result.focus.is_scored() {
-    result.scene.offers_alternative(result.instruction, result.focus)
+  // The scene hinges on each scored word, so it can't be done without knowing them all.
+  claim every word: Word {
+    if result.instruction.has(word) and word.is_scored() {
+      result.scene.offers_alternative(result.instruction, word)
+    }
   }
 
   brief = Brief { progress, focus, decoy: progress.record(focus).review?.taken_for }
