@@ -1,6 +1,7 @@
 // The frame around every screen. The screen is named in the query string, so that the page works
 // from any folder of any static host.
 import icons { Icon }
+import router
 import site
 import ./crew { Worker }
 import ./drill/drill { Drill }
@@ -16,28 +17,28 @@ with Voice = BrowserVoice {}
 
 type Screen = gate | drill | words | office
 
-view Page(screen: Screen = :gate, worker: Text = "") at "/" {
-  live learner = crew.find(worker)
+view Page() {
+  live screen = Screen.from_name(router.query("screen") else "") else :gate
+  live learner = crew.find(router.query("worker") else "")
 
-  <title>"Site Words by Doing"</title>
   <div class="app light">
     <header>
-      <a class="brand" href="/" aria-label="Site Words by Doing">
+      <a class="brand" href="?screen=gate" aria-label="Site Words by Doing">
         <Icon name={icons.hard_hat}/><span>"Site Words by Doing"</span>
       </a>
       if @learner is some(found) {
         <WorkerBar worker={found}/>
-      } else if screen == :office {
-        <a href="/"><Icon name={icons.users}/>"The drill"</a>
+      } else if @screen == :office {
+        <a href="?screen=gate"><Icon name={icons.users}/>"The drill"</a>
       } else {
         <a href="?screen=office"><Icon name={icons.clipboard_list}/>"Office"</a>
       }
     </header>
-    match (screen, @learner) {
+    match (@screen, @learner) {
       (:drill, some(found)) => <DrillFor worker={found}/>
       (:words, some(found)) => <WordList worker={found}/>
       (:office, _) => <Office/>
-      else => if screen == :gate or not crew.is_loading { <Gate/> }
+      else => if @screen == :gate or not crew.is_loading { <Gate/> }
     }
   </div>
 }
@@ -45,7 +46,7 @@ view Page(screen: Screen = :gate, worker: Text = "") at "/" {
 view WorkerBar(worker: Worker) {
   live learned = worker.learner.progress.learned_count()
 
-  <a class="name" href="/" aria-label="Change worker">
+  <a class="name" href="?screen=gate" aria-label="Change worker">
     <Icon name={icons.users}/><bdi>{worker.name}</bdi>
   </a>
   <progress aria-label="Words learned" max={scored_words.size} value={@learned}></progress>
