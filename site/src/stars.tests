@@ -1,0 +1,81 @@
+// A word's star, on every screen that shows it.
+import test_tabs { BrowserTab, css, open_tab }
+import ./pages { Order, carry_out, finish_scenes, go_to_office, read_order, sentence, start }
+
+with test_tabs
+
+// The worker gets the number, "behind" and "mixer" wrong in the scene that brings in "put", and
+// then does four scenes right. That's three credits each for "behind" and "mixer", which are still
+// owed a scene. Returns the landmark that "mixer" was taken for.
+fn slip_and_do_four_scenes(tab: BrowserTab) -> Text {
+  while not sentence(tab).starts_with("Put") { finish_scenes(tab, 1) }
+  (order, decoy) = (read_order(tab), other_landmark(tab))
+  carry_out(tab, Order { ..order, count: 3, place: "in front of the {decoy}" })
+  expect tab.texts(css(".missed")) == [["one", "two"][order.count - 1], "behind", "mixer"]
+  tab.click("Clear")
+  finish_scenes(tab, 1)
+
+  finish_scenes(tab, 3)
+  carry_out(tab, read_order(tab))
+  decoy
+}
+
+fn other_landmark(tab: BrowserTab) -> Text {
+  others = ["truck", "bench", "scaffold", "cabin"]
+  others.first_where(it => tab.is_visible("behind the {it}"))
+    else panic("there's just one landmark")
+}
+
+fn learned_in_my_words(tab: BrowserTab) -> List<Text> {
+  tab.click("My words")
+  learned = tab.texts(css("[data-standing=learned] strong"))
+  expect tab.count(css("li small", text: "★ Learned")) == learned.size
+  expect tab.count(css(".floor")) == learned.size
+  expect tab.texts(css(".score")) == ["★ {learned.size} / 27"]
+  tab.click("To the yard")
+  learned
+}
+
+// "Words learned" and "Mixed up now".
+fn office_figures(tab: BrowserTab) -> List<Text> {
+  go_to_office(tab)
+  tab.texts(css("tbody tr > :is(:nth-child(4), :nth-child(5))"))
+}
+
+test "a word has its star everywhere at its third credit, even if it's still owed a scene" {
+  tab = start()
+  _ = slip_and_do_four_scenes(tab)
+  praise = tab.texts(css(".praise li"))
+  expect praise.has("behind ★") and praise.has("mixer ★")
+
+  learned = learned_in_my_words(tab)
+  expect learned.has("behind") and learned.has("mixer")
+  tab.click("Change worker")
+  expect tab.texts(css("li small")) == ["★ {learned.size} of 27"]
+  expect office_figures(tab) == ["{learned.size}", ""]
+}
+
+test "the scene that a starred word is owed still comes, and a mistake in it takes the star" {
+  tab = start()
+  decoy = slip_and_do_four_scenes(tab)
+  tab.click("Next")
+  expect tab.count(css(".word-card")) == 0 and other_landmark(tab) == decoy
+
+  before = learned_in_my_words(tab)
+  carry_out(tab, Order { ..read_order(tab), place: "behind the {decoy}" })
+  after = learned_in_my_words(tab)
+  expect before.filter(word => not after.has(word)) == ["mixer"]
+  expect after.size == before.size - 1 and after.has("behind")
+  expect office_figures(tab) == ["{after.size}", "mixer"]
+}
+
+const saved_worker: [u8] = embed "saved_worker.json"
+
+test "a worker who was saved with three credits, and a scene owed, has the star" {
+  tab = open_tab("/")
+  tab.store_file("workers/jomar", saved_worker)
+  tab.reload()
+  expect tab.texts(css("li small")) == ["★ 1 of 27"]
+  tab.click("Jomar")
+  expect learned_in_my_words(tab) == ["pipe"]
+}
