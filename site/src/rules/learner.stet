@@ -1,6 +1,6 @@
 // One person's drill: their progress, and the round that they're in.
 import json { Json }
-import ./progress { Progress }
+import ./progress { Progress, Review }
 import ./round { Move, Round }
 import ./words { Word }
 
@@ -38,6 +38,27 @@ pub fn Learner.apply(edit self, step: Step) {
           or (old @progress).has_met(other)
           or @round.exercise == (old @round).exercise
       }
+    }
+  }
+
+  // A word's streak is the number of its credits since its last mistake.
+  claim every word: Word {
+    (before, after) = ((old @progress).record(word), @progress.record(word))
+    after.streak
+      == if after.misses == before.misses {
+        before.streak + after.credits - before.credits
+      } else {
+        0
+      }
+  }
+
+  // A misunderstood word is owed a scene until it earns credit in one that's built around it.
+  claim every word: Word {
+    (before, after) = ((old @progress).record(word), @progress.record(word))
+    if after.misses != before.misses {
+      after.review is some(Review { shows_hint: true, .. })
+    } else if before.review is not none and after.review is none {
+      word == (old @round).exercise.focus and after.credits > before.credits
     }
   }
 

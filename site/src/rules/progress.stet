@@ -30,6 +30,9 @@ pub fn Progress.has_met(self, word: Word) -> Bool { @records.has(word) }
 pub fn Progress.record(self, word: Word) -> Record { @records.get(word) else Record {} }
 
 pub fn Progress.standing(self, word: Word) -> Standing {
+  // Three credits since its last mistake make a word learned, and nothing else has a say.
+  claim (result == :learned) == (word.is_scored() and @record(word).streak >= 3)
+
   record = @records.get(word) else return :unmet
   if not word.is_scored() { return :met }
   if record.review is not none { return :mixed_up }

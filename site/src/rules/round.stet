@@ -39,14 +39,12 @@ pub fn deal(edit progress: Progress, last: Word?, seed: Int) -> Round {
     }
   }
 
-  // No word counts as met unless it has been in an instruction, and dealing earns nothing.
+  // No word counts as met unless it has been in an instruction, and dealing changes no record.
   claim every word: Word {
     progress.has_met(word) == ((old progress).has_met(word) or result.instruction().has(word))
   }
 
-  claim every word: Word {
-    progress.record(word).credits == (old progress).record(word).credits
-  }
+  claim every word: Word { progress.record(word) == (old progress).record(word) }
 
   var rng = random.new(seed)
   exercise = compose.compose(progress, progress.next_focus(last), edit rng)
@@ -139,6 +137,12 @@ fn Round.finish(edit self, edit progress: Progress) {
 // Getting the same word wrong again in one round isn't a second mistake.
 fn Round.note_mistakes(edit self, edit progress: Progress) {
   for mistake in @mistakes {
+    invariant every word: Word {
+      (before, after) = ((old progress).record(word), progress.record(word))
+      after == before
+        or (after.misses > before.misses and after.streak == 0 and after.review?.shows_hint == true)
+    }
+
     if @missed.has(mistake.word) { continue }
     @missed.push(mistake.word)
     progress.miss(mistake)

@@ -1,0 +1,82 @@
+import random { Rng }
+import ./instruction { Instruction }
+import ./judge
+import ./words { has_room, Landmark, scored_words }
+
+fn Learner.answer(edit self, instruction: Instruction) {
+  if not @round.scene().allows(instruction) { panic("that can't be done here") }
+  @apply(:clear)
+  for placed in judge.solution(instruction, @round.scene()) {
+    @apply(:move(Move { piece: placed.piece, from: none, to: placed.spot }))
+  }
+
+  @apply(:check)
+}
+
+// The instruction as it's heard by someone who gets any number of its words wrong.
+fn misheard(round: Round, edit rng: Rng) -> Instruction {
+  var heard = round.instruction()
+  for word in round.instruction().words() {
+    decoy = rng.choice(scored_words.filter(it => round.scene().is_decoy(heard, word, it)))
+    if rng.chance(0.6) and decoy is some(wrong) { heard = heard.swap_in(wrong) }
+  }
+
+  heard
+}
+
+// A place can't be the decoy until the learner has met a landmark with room there.
+fn can_tempt(progress: Progress, decoy: Word) -> Bool {
+  :relation(relation) = decoy else return true
+  Landmark.all.any(it => progress.has_met(:landmark(it)) and has_room(it, relation))
+}
+
+// What a misunderstood word is still owed.
+data Debt { decoy: Word, needs_hint: Bool }
+
+test "stars and owed scenes agree with a plain tally, whatever the learner gets wrong" (seed: u16) {
+  set_time_limit(2m)
+  var rng = random.new(seed), learner = Learner(seed)
+  var credits_since_mistake = Map<Word, Int>(), debts = Map<Word, Debt>()
+  var last: Word? = none
+  for count in 0..90 {
+    (instruction, focus) = (learner.round.instruction(), learner.round.exercise.focus)
+    if debts.get(focus) is some(debt) {
+      expect learner.round.explained.has(focus) == debt.needs_hint
+      expect learner.round.scene().is_decoy(instruction, focus, debt.decoy)
+        == can_tempt(learner.progress, debt.decoy)
+    } else {
+      expect debts.all((word, debt) => word == last and not debt.needs_hint)
+    }
+
+    if rng.chance(0.1) and rng.choice(instruction.words()) is some(word) {
+      learner.apply(:explain(word))
+    }
+
+    // The slips stop in time for every debt to be paid.
+    heard = if count < 60 and rng.chance(0.15) {
+      misheard(learner.round, edit rng)
+    } else {
+      instruction
+    }
+
+    learner.answer(heard)
+    for word in learner.round.earned { credits_since_mistake.get_or_insert(word, 0) += 1 }
+    for index, word in instruction.words() {
+      if heard.has(word) { continue }
+      credits_since_mistake[word] = 0
+      debts[word] = Debt { decoy: heard.words()[index], needs_hint: true }
+    }
+
+    if heard == instruction and edit debts.get(focus) is some(debt) { debt.needs_hint = false }
+    if learner.round.earned.has(focus) { _ = debts.swap_remove(focus) }
+
+    learned = scored_words.filter(word => (credits_since_mistake.get(word) else 0) >= 3)
+    expect learner.progress.words_that_are(:learned) == learned
+    expect learner.progress.words_that_are(:mixed_up)
+      == scored_words.filter(word => debts.has(word) and not learned.has(word))
+
+    learner.answer(instruction)
+    learner.apply(:next(rng.below(1_000_000)))
+    last = focus
+  }
+}
