@@ -9,8 +9,8 @@ pub const streak_to_learn = 3
 // No new word comes while this many are still being learned.
 const most_in_hand = 5
 
-// A misunderstood word gets two scenes of its own. The first shows its hint, and the second
-// doesn't.
+// A misunderstood word gets two scenes of its own, even if it's learned meanwhile. The first shows
+// its hint, and the second doesn't.
 pub data Review { taken_for: Word?, shows_hint: Bool }
 
 pub data Record { credits: Int = 0, misses: Int = 0, streak: Int = 0, review: Review? = none }
@@ -35,8 +35,8 @@ pub fn Progress.standing(self, word: Word) -> Standing {
 
   record = @records.get(word) else return :unmet
   if not word.is_scored() { return :met }
-  if record.review is not none { return :mixed_up }
-  if record.streak >= streak_to_learn { :learned } else { :learning }
+  if record.streak >= streak_to_learn { return :learned }
+  if record.review is none { :learning } else { :mixed_up }
 }
 
 pub fn Progress.words_that_are(self, standing: Standing) -> List<Word> {
@@ -77,15 +77,29 @@ pub fn Progress.advance_review(edit self, word: Word, was_credited: Bool) {
 // The word to build the next scene around. `last` is the one that the previous scene was built
 // around, which gets a rest unless it has just been misunderstood.
 pub fn Progress.next_focus(self, last: Word?) -> Word {
-  mixed_up = @words_that_are(:mixed_up)
-  if mixed_up.first_where(word => @record(word).review?.shows_hint else false) is some(word) {
+  // A word that's owed a scene goes before all others, whatever its standing.
+  claim every word: Word {
+    if @record(word).review is some(review) and (review.shows_hint or word != last) {
+      @record(result).review is not none
+    }
+  }
+
+  owed = @words_owed_a_scene()
+  if owed.first_where(word => @record(word).review?.shows_hint else false) is some(word) {
     return word
   }
 
-  if mixed_up.first_where(word => word != last) is some(word) { return word }
+  if owed.first_where(word => word != last) is some(word) { return word }
   if @is_ready_for_more() and @words_that_are(:unmet).first() is some(word) { return word }
   rested = scored_words.filter(word => @has_met(word) and word != last)
   rested.min_by(word => (@record(word).streak, @record(word).credits)) else course[0]
+}
+
+fn Progress.words_owed_a_scene(self) -> List<Word> {
+  claim every word: Word { result.has(word) == (@record(word).review is not none) }
+
+  prove every word: Word { course.has(word) }
+  course.filter(word => @record(word).review is not none)
 }
 
 fn Progress.is_ready_for_more(self) -> Bool {

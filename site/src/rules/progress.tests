@@ -46,3 +46,16 @@ test "a misunderstood word comes back at once with its hint, and after a rest wi
   progress.advance_review(bucket, true)
   expect progress.standing(bucket) == :learning
 }
+
+test "a word that gets its star before either of its scenes is still owed both" {
+  var progress = with_credits([3, 3])
+  progress.miss(Mistake { word: bucket, taken_for: pipe })
+  for _ in 0..3 { progress.credit([bucket]) }
+  expect progress.standing(bucket) == :learned and progress.next_focus(bucket) == bucket
+
+  progress.advance_review(bucket, false)
+  expect progress.standing(bucket) == :learned and progress.next_focus(pipe) == bucket
+
+  progress.advance_review(bucket, true)
+  expect progress.next_focus(pipe) == :number(:one)
+}
