@@ -1,5 +1,5 @@
 import test_tabs { BrowserTab, css }
-import ./pages { carry, finish_scenes, start }
+import ./pages { carry, carry_out, finish_scenes, go_to_office, read_order, sentence, start }
 
 with test_tabs
 
@@ -45,4 +45,59 @@ test "a worker can change their own language" {
   tab.click("My words")
   tab.type("My language", "Arabic")
   expect tab.texts(css(".hint")) == ["ماسورة"]
+}
+
+fn pictured(tab: BrowserTab) -> List<Text> { tab.texts(css("li:has(.word-picture) strong")) }
+
+fn hints(tab: BrowserTab) -> List<Text> { tab.texts(css(".hint")) }
+
+// The third scene is "Pipe", and it's the first that can earn any credit.
+fn in_third_scene() -> BrowserTab {
+  tab = start()
+  finish_scenes(tab, 2)
+  expect sentence(tab) == "Pipe"
+  tab
+}
+
+// Goes back to the yard and answers right. Returns what that earned.
+fn answer(tab: BrowserTab) -> Text {
+  tab.click("To the yard")
+  carry_out(tab, read_order(tab))
+  expect tab.is_visible("Good job!")
+  tab.texts(css(".praise li")).join(", ")
+}
+
+test "a word that can earn credit has no picture or hint until its scene is done" {
+  tab = in_third_scene()
+  tab.click("My words")
+  expect tiles(tab) == ["pipe: 0 of 3", "bucket: 0 of 3"]
+  expect pictured(tab) == ["bucket"] and hints(tab) == ["timba"]
+  expect answer(tab) == "pipe +1"
+  tab.click("My words")
+  expect pictured(tab) == ["pipe", "bucket"] and hints(tab) == ["tubo", "timba"]
+}
+
+test "a new word isn't covered, since the drill has shown it" {
+  tab = start()
+  finish_scenes(tab, 3)
+  unnamed = if read_order(tab).thing == "pipe" { "bucket" } else { "pipe" }
+  tab.click("My words")
+  expect pictured(tab) == ["one", unnamed]
+  expect hints(tab) == ["isa", if unnamed == "pipe" { "tubo" } else { "timba" }]
+}
+
+test "nothing is covered after a wrong answer" {
+  tab = in_third_scene()
+  carry(tab, "big bucket", "on the mat")
+  tab.click("Check")
+  tab.click("My words")
+  expect pictured(tab) == ["pipe", "bucket"] and hints(tab) == ["tubo", "timba"]
+}
+
+test "the office's look at a worker's words costs them nothing" {
+  tab = in_third_scene()
+  go_to_office(tab)
+  tab.click("Jomar")
+  expect pictured(tab) == ["bucket"]
+  expect answer(tab) == "pipe +1"
 }
