@@ -1,5 +1,13 @@
 // Steps that the page tests share.
 import test_tabs { BrowserTab, css, open_tab }
+import ./drill/voice { Voice }
+
+// With no voice, a test can run in the simulated browser, which is much quicker than Chromium.
+pub data Silence {}
+
+pub Silence is Voice {
+  fn say(self, _text: Str) {}
+}
 
 pub fn enroll(tab: BrowserTab, name: Str, language: Str) {
   tab.type("Your name", name)

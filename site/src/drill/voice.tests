@@ -1,11 +1,5 @@
 import test_tabs
-import ../pages { finish_scenes, start }
-
-data Silence {}
-
-Silence is Voice {
-  fn say(self, _text: Str) {}
-}
+import ../pages { Silence, finish_scenes, start }
 
 fn heard() -> List<Text> { Voice.say.calls.map(call => call.args.text) }
 

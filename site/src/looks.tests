@@ -1,0 +1,102 @@
+// Watches the screen while a worker wanders about, and compares what they saw with what they earn.
+import test_tabs { BrowserTab, css }
+import ./drill/voice { Voice }
+import ./hints/sheet
+import ./pages {
+  Silence, carry, carry_out, finish_scenes, go_to_office, read_order, sentence, start,
+}
+import ./rules/words { Thing, Word, scored_words }
+
+type Position = Int where 0 <= it < 5
+
+type Action =
+  | open_my_words
+  | open_from_office
+  | tap_in_sentence(Position)
+  | tap_in_my_words(Position)
+  | reload
+  | answer_wrong
+
+// What's done in a scene before it's answered right.
+type Actions = List<Action> where it.size <= 5
+type Scenes = List<Actions> where 1 <= it.size <= 3
+type HeadStart = Int where 0 <= it <= 12
+
+const hints = sheet.starter()
+
+// Those of the words whose picture or hint is anywhere on the screen.
+fn on_show(tab: BrowserTab, words: [Word]) -> List<Word> {
+  words.filter(word => {
+    tab.count(css(".word-picture[data-word='{word.text()}']")) > 0
+      or tab.is_visible(hints.hint("Tagalog", word) else panic("every word has a hint"))
+  })
+}
+
+fn words_asked(tab: BrowserTab) -> List<Word> {
+  said = " {sentence(tab).lower_ascii()} "
+  scored_words.filter(word => said.contains(" {word.text()} ") or said.contains(" {word.text()}s "))
+}
+
+fn go_to_yard(tab: BrowserTab) {
+  if tab.is_visible("To the yard") { tab.click("To the yard") }
+}
+
+fn act(tab: BrowserTab, action: Action, asked: [Word]) {
+  match action {
+    :open_my_words => tab.click("My words")
+    :open_from_office => {
+      go_to_office(tab)
+      tab.click("Jomar")
+    }
+    :tap_in_sentence(position) => {
+      go_to_yard(tab)
+      tab.click(css("h1 button:nth-of-type({position % tab.count(css("h1 button")) + 1})"))
+    }
+    :tap_in_my_words(position) => {
+      tab.click("My words")
+      cover = "Look up {asked[position % asked.size].text()}"
+      if tab.is_visible(cover) { tab.click(cover) }
+    }
+    :reload => tab.reload()
+    :answer_wrong => {
+      go_to_yard(tab)
+      order = read_order(tab)
+      others = Thing.all.filter(thing => thing.name != order.thing)
+      pieces = others.flat_map(thing => ["long {thing.name}", "big {thing.name}"])
+      piece = pieces.first_where(it => tab.is_visible("Store: {it}")) else panic("there's a decoy")
+      carry(tab, piece, order.place)
+      tab.click("Check")
+      tab.click("Clear")
+    }
+  }
+}
+
+test "a first answer earns just the words that the scene never showed" (
+  head_start: HeadStart,
+  scenes: Scenes,
+) with test_tabs, Voice = Silence {} {
+  set_time_limit(2m)
+  tab = start()
+  finish_scenes(tab, head_start)
+  for actions in scenes {
+    asked = words_asked(tab)
+    var unaided = asked.filter(word => not on_show(tab, [word]).has(word))
+    for action in actions {
+      act(tab, action, asked)
+      shown = on_show(tab, asked)
+
+      // Opening My words gives nothing away, and holds back nothing that can't earn.
+      if action is :open_my_words | :open_from_office {
+        expect shown == asked.filter(word => not unaided.has(word))
+      }
+
+      unaided.retain(word => action != :answer_wrong and not shown.has(word))
+    }
+
+    go_to_yard(tab)
+    carry_out(tab, read_order(tab))
+    earned = tab.texts(css(".praise li")).map(praise => Text(praise.cut_last(' ').0))
+    expect earned.sorted() == unaided.map(word => word.text()).sorted()
+    tab.click("Next")
+  }
+}
