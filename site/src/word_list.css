@@ -42,6 +42,24 @@ li {
   overflow-wrap: anywhere;
 }
 
+/* A cover takes the picture's place, and stands up like the drill's buttons. */
+.cover {
+  width: 100%;
+  height: auto;
+  aspect-ratio: 10 / 7;
+  margin-bottom: 4px;
+  padding: 0;
+  border: 2px solid var(--ink);
+  border-radius: 8px;
+  background: #bfe5f2;
+  box-shadow: 0 4px 0 var(--ink);
+  color: var(--ink);
+}
+
+.cover:hover { background: #e1f2f8 }
+.cover:active { translate: 0 3px; box-shadow: 0 1px 0 var(--ink) }
+.cover > :global(svg) { width: 2.25rem; height: 2.25rem }
+
 strong { margin-top: 0.25rem }
 .hint { color: var(--primary-text) }
 small { margin-top: auto; padding-top: 0.25rem; font-weight: 600 }

@@ -38,7 +38,13 @@ pub view WordList(worker: Worker) {
           <h2>{kind.title}</h2>
           <ul>
             for word in course if word.kind() == kind key word.text() {
-              <Tile word={word} history={@history} language={worker.language}/>
+              <Tile
+                word={word}
+                history={@history}
+                language={worker.language}
+                is_covered={worker.learner.round.can_earn(word)}
+                on.look_up={crew.play(worker.id, :explain(word))}
+              />
             }
           </ul>
         </section>
@@ -47,13 +53,22 @@ pub view WordList(worker: Worker) {
   </main>
 }
 
-// A word stays hidden until the drill brings it in.
-view Tile(word: Word, history: Progress, language: Str) {
-  <li data-standing={history.standing(word).name}>
+// A word stays hidden until the drill brings it in. The tabindex lets a tile take the focus when
+// its cover goes.
+view Tile(word: Word, history: Progress, language: Str, is_covered: Bool, on.look_up) {
+  <li data-standing={history.standing(word).name} tabindex="-1">
     if history.has_met(word) {
-      <WordPicture word={word}/>
+      if is_covered {
+        <button class="cover" aria-label="Look up {word.text()}" on.click={on.look_up()}>
+          <Icon name={icons.eye}/>
+        </button>
+      } else {
+        <WordPicture word={word}/>
+      }
       <strong>{word.text()}</strong>
-      if crew.hints.hint(language, word) is some(hint) { <bdi class="hint">{hint}</bdi> }
+      if not is_covered and crew.hints.hint(language, word) is some(hint) {
+        <bdi class="hint">{hint}</bdi>
+      }
       <small>{status_of(word, history)}</small>
     } else {
       <Icon name={icons.lock}/>

@@ -1,4 +1,4 @@
-import test_tabs { BrowserTab, css }
+import test_tabs { BrowserTab, css, open_tab }
 import ./pages { carry, carry_out, finish_scenes, go_to_office, read_order, sentence, start }
 
 with test_tabs
@@ -75,6 +75,37 @@ test "a word that can earn credit has no picture or hint until its scene is done
   expect answer(tab) == "pipe +1"
   tab.click("My words")
   expect pictured(tab) == ["pipe", "bucket"] and hints(tab) == ["tubo", "timba"]
+}
+
+test "tapping a cover, or using the keys, looks the word up, and a reload doesn't undo that" {
+  tab = in_third_scene()
+  tab.click("My words")
+  key = each("", "enter", "space")
+  if key.is_empty() { tab.click("Look up pipe") } else { tab.press_in("Look up pipe", key) }
+  expect pictured(tab) == ["pipe", "bucket"] and hints(tab) == ["tubo", "timba"]
+  expect tab.is_focused(css("li:has([data-word=pipe])"))
+  tab.reload()
+  expect hints(tab) == ["tubo", "timba"]
+  expect answer(tab) == ""
+}
+
+test "a piece in the wrong place doesn't lift the cover, since it can still be taken back" {
+  tab = in_third_scene()
+  carry(tab, "big bucket", "on the mat")
+  tab.click("My words")
+  expect pictured(tab) == ["bucket"]
+}
+
+test "My words in a second tab follows the drill, and a look there counts in the first" {
+  tab = start()
+  other = open_tab(tab.address())
+  other.click("My words")
+  expect pictured(other) == ["pipe"]
+  finish_scenes(tab, 2)
+  expect pictured(other) == ["bucket"]
+  other.click("Look up pipe")
+  carry_out(tab, read_order(tab))
+  expect tab.is_visible("Good job!") and tab.count(css(".praise li")) == 0
 }
 
 test "a new word isn't covered, since the drill has shown it" {

@@ -62,6 +62,14 @@ pub fn Learner.apply(edit self, step: Step) {
     }
   }
 
+  // A word that's looked up, or that can't earn credit now, earns none for the rest of the scene.
+  claim every word: Word {
+    if step == :explain(word) or not (old @round).can_earn(word) {
+      @progress.record(word).credits == (old @progress).record(word).credits
+        and (@scene_number != old @scene_number or not @round.can_earn(word))
+    }
+  }
+
   match step {
     :move(move) => @round.move(move)
     :clear => @round.clear()

@@ -116,13 +116,18 @@ pub fn Round.check(edit self, edit progress: Progress) {
   }
 }
 
-// Only a first answer earns credit, and only for words that the learner managed unaided. A stray
-// piece that goes against a word may be a second guess, so that word earns nothing either.
-fn Round.earns(self, word: Word) -> Bool {
-  @scene().offers_alternative(@instruction(), word)
+// Only a first answer earns credit, and only for words that the learner managed unaided. So while
+// this is true, a worker's screens have to `explain` the word before they show its picture or hint.
+pub fn Round.can_earn(self, word: Word) -> Bool {
+  not @is_done
+    and @scene().offers_alternative(@instruction(), word)
     and @missed.is_empty()
     and not @explained.has(word)
-    and judge.bears_out(@arrangement, word)
+}
+
+// A stray piece that goes against a word may be a second guess, so that word earns nothing.
+fn Round.earns(self, word: Word) -> Bool {
+  @can_earn(word) and judge.bears_out(@arrangement, word)
 }
 
 fn Round.finish(edit self, edit progress: Progress) {
