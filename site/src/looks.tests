@@ -1,10 +1,10 @@
 // Watches the screen while a worker wanders about, and compares what they saw with what they earn.
-import test_tabs { BrowserTab, css }
+import json
+import test_tabs { BrowserTab, css, open_tab }
 import ./drill/voice { Voice }
 import ./hints/sheet
-import ./pages {
-  Silence, carry, carry_out, finish_scenes, go_to_office, read_order, sentence, start,
-}
+import ./pages { Silence, carry, carry_out, go_to_office, read_order, sentence }
+import ./rules/learner { Learner }
 import ./rules/words { Thing, Word, scored_words }
 
 type Position = Int where 0 <= it < 5
@@ -20,9 +20,24 @@ type Action =
 // What's done in a scene before it's answered right.
 type Actions = List<Action> where it.size <= 5
 type Scenes = List<Actions> where 1 <= it.size <= 3
-type HeadStart = Int where 0 <= it <= 12
+type HeadStart = Int where 0 <= it <= 60
 
 const hints = sheet.starter()
+
+// Opens the drill for a worker who has done some scenes right. The rules play those, for speed.
+fn start_after(scenes: HeadStart) -> BrowserTab {
+  var played = Learner(scenes)
+  for seed in 0..scenes {
+    learner.answer(edit played, played.round.instruction())
+    played.apply(:next(seed))
+  }
+
+  saved = `{"id":"jomar","name":"Jomar","language":"Tagalog","learner":` + json.encode(played) + `}`
+  tab = open_tab("/")
+  tab.store_file("workers/jomar", saved.bytes)
+  tab.visit("/?screen=drill&worker=jomar")
+  tab
+}
 
 // Those of the words whose picture or hint is anywhere on the screen.
 fn on_show(tab: BrowserTab, words: [Word]) -> List<Word> {
@@ -76,8 +91,7 @@ test "a first answer earns just the words that the scene never showed" (
   scenes: Scenes,
 ) with test_tabs, Voice = Silence {} {
   set_time_limit(2m)
-  tab = start()
-  finish_scenes(tab, head_start)
+  tab = start_after(head_start)
   for actions in scenes {
     asked = words_asked(tab)
     var unaided = asked.filter(word => not on_show(tab, [word]).has(word))

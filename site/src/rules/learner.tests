@@ -3,14 +3,14 @@ import ./instruction { Instruction }
 import ./judge
 import ./words { has_room, Landmark, scored_words }
 
-fn Learner.answer(edit self, instruction: Instruction) {
-  if not @round.scene().allows(instruction) { panic("that can't be done here") }
-  @apply(:clear)
-  for placed in judge.solution(instruction, @round.scene()) {
-    @apply(:move(Move { piece: placed.piece, from: none, to: placed.spot }))
+pub fn answer(edit learner: Learner, instruction: Instruction) {
+  if not learner.round.scene().allows(instruction) { panic("that can't be done here") }
+  learner.apply(:clear)
+  for placed in judge.solution(instruction, learner.round.scene()) {
+    learner.apply(:move(Move { piece: placed.piece, from: none, to: placed.spot }))
   }
 
-  @apply(:check)
+  learner.apply(:check)
 }
 
 // The instruction as it's heard by someone who gets any number of its words wrong.
@@ -59,7 +59,7 @@ test "stars and owed scenes agree with a plain tally, whatever the learner gets 
       instruction
     }
 
-    learner.answer(heard)
+    answer(edit learner, heard)
     for word in learner.round.earned { credits_since_mistake.get_or_insert(word, 0) += 1 }
     for index, word in instruction.words() {
       if heard.has(word) { continue }
@@ -75,7 +75,7 @@ test "stars and owed scenes agree with a plain tally, whatever the learner gets 
     expect learner.progress.words_that_are(:mixed_up)
       == scored_words.filter(word => debts.has(word) and not learned.has(word))
 
-    learner.answer(instruction)
+    answer(edit learner, instruction)
     learner.apply(:next(rng.below(1_000_000)))
     last = focus
   }
