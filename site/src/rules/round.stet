@@ -126,9 +126,7 @@ pub fn Round.can_earn(self, word: Word) -> Bool {
 }
 
 // A stray piece that goes against a word may be a second guess, so that word earns nothing.
-fn Round.earns(self, word: Word) -> Bool {
-  @can_earn(word) and judge.bears_out(@arrangement, word)
-}
+fn Round.earns(self, word: Word) -> Bool { @can_earn(word) and judge.bears_out(@arrangement, word) }
 
 fn Round.finish(edit self, edit progress: Progress) {
   @earned = @instruction().words().filter(word => @earns(word))
