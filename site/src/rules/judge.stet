@@ -1,6 +1,6 @@
 // Compares what the learner did with what was asked, and finds the words that they misunderstood.
 import ./instruction { Instruction }
-import ./scene { Placed, Scene, spot_for }
+import ./scene { Piece, Placed, Scene, spot_for }
 import ./words { Number, Word, adjective_for }
 
 // The instruction is carried out when its place holds just what it asks for. It doesn't matter
@@ -141,11 +141,26 @@ proof fn refusal_has_a_reason(instruction: Instruction, arrangement: [Placed]) {
   }
 }
 
-// The pieces that the learner meant as their answer. Once enough are in the right place, any others
-// are strays, which shouldn't get a word blamed.
+// The pieces that the learner meant as their answer. The rest are strays, which get no word blamed.
 fn answer_in(instruction: Instruction, arrangement: [Placed]) -> List<Placed> {
   delivered = delivered_for(instruction, arrangement)
-  if delivered.size >= instruction.fewest() { delivered } else { arrangement }
+  if delivered.is_empty() { misplaced_answer(instruction, arrangement) } else { delivered }
+}
+
+// With the named place empty, the answer is the pieces that are most like those asked for, and
+// whatever lies on a patch with them.
+fn misplaced_answer(instruction: Instruction, arrangement: [Placed]) -> List<Placed> {
+  best = arrangement.max_by(placed => likeness(instruction, placed.piece)) else return []
+  closest = arrangement.filter(placed => {
+    likeness(instruction, placed.piece) == likeness(instruction, best.piece)
+  })
+
+  arrangement.filter(placed => closest.any(other => other.spot == placed.spot))
+}
+
+// The right thing in the wrong size is closer than any other thing.
+fn likeness(instruction: Instruction, piece: Piece) -> Int {
+  if piece.fits(instruction) { 2 } else { Int(piece.thing == instruction.thing) }
 }
 
 // Someone who brings two short pipes and a long one has understood "two", and so has someone who

@@ -5,8 +5,8 @@ import ./samples {
 import ./words { course }
 
 // Each mistake against "Put two short pipes behind the mixer", written as "short/long".
-fn blamed(arrangement: [Placed]) -> List<Text> {
-  mistakes(two_short_pipes, arrangement)
+fn blamed(arrangement: [Placed], said: Instruction = two_short_pipes) -> List<Text> {
+  mistakes(said, arrangement)
     .map(mistake => { "{mistake.word.text()}/{mistake.taken_for?.text() else "?"}" })
 }
 
@@ -30,6 +30,30 @@ test "a stray piece elsewhere doesn't spoil an answer, or get a word blamed" {
   stray = several(1, small_bucket, behind_truck)
   expect accepts(two_short_pipes, stray + several(2, short_pipe, behind_mixer))
   expect blamed(stray + several(3, short_pipe, behind_mixer)) == ["two/three"]
+}
+
+const long_chain = Piece { thing: :chain, scale: :greater }
+
+test "a stray piece gets no word blamed, whether there are too few pieces or too many" {
+  said = two_short_pipes.swap_in(:landmark(:truck))
+  stray = several(1, each(long_chain, short_pipe), before_mixer)
+  expect blamed(several(1, short_pipe, behind_truck) + stray, said: said) == ["two/one"]
+  expect blamed(stray + several(3, short_pipe, behind_truck), said: said) == ["two/three"]
+  expect blamed(stray + several(1, long_pipe, behind_truck), said: said)
+    == ["two/one", "short/long"]
+}
+
+test "when the named place is empty, a stray piece still gets no word blamed" {
+  stray = several(1, long_chain, behind_truck)
+  expect blamed(stray + several(2, short_pipe, before_mixer)) == ["behind/in front of"]
+  expect blamed(stray + several(1, short_pipe, before_mixer)) == ["two/one", "behind/in front of"]
+  expect blamed(stray + several(2, long_pipe, before_mixer)) == ["short/long", "behind/in front of"]
+}
+
+test "an answer in the wrong place is judged whole, even if it's mixed or spread out" {
+  one = several(1, short_pipe, before_mixer)
+  expect blamed(one + several(1, long_pipe, before_mixer)) == ["short/long", "behind/in front of"]
+  expect blamed(one + several(1, short_pipe, :by(:mixer, :left))) == ["behind/in front of"]
 }
 
 test "one wrong action names one word, and what it was taken for" {
