@@ -27,6 +27,7 @@ pub fn Instruction.has(self, word: Word) -> Bool {
 // The words in the order that they're said.
 pub fn Instruction.words(self) -> List<Word> {
   claim every word: Word { result.has(word) == @has(word) }
+  claim every word: Word { result.count(other => other == word) <= 1 }
 
   var said = List<Word>()
   if @says_put { said.push(:put) }

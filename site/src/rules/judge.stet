@@ -3,6 +3,8 @@ import ./instruction { Instruction }
 import ./scene { Piece, Placed, Scene, spot_for }
 import ./words { Number, Word, adjective_for }
 
+part proofs/blame
+
 // The instruction is carried out when its place holds just what it asks for. It doesn't matter
 // which pieces those are, which side of the landmark they're on, or what lies anywhere else.
 pub fn accepts(instruction: Instruction, arrangement: [Placed]) -> Bool {
@@ -92,6 +94,10 @@ pub fn bears_out(pieces: [Placed], word: Word) -> Bool {
 // `taken_for` is the word that describes what the learner did, if the course has one.
 pub data Mistake { word: Word, taken_for: Word? }
 
+pub spec fn Mistake.is_plausible(self) -> Bool {
+  if @taken_for is some(decoy) { @word.can_be_taken_for(decoy) } else { @word.is_scored() }
+}
+
 pub fn mistakes(instruction: Instruction, arrangement: [Placed]) -> List<Mistake> {
   // Each wrong answer names a word, and no right answer does.
   claim result.is_empty() == (arrangement.is_empty() or accepts(instruction, arrangement))
@@ -102,9 +108,55 @@ pub fn mistakes(instruction: Instruction, arrangement: [Placed]) -> List<Mistake
     mistake.word is :number(_) or not bears_out(arrangement, mistake.word)
   }
 
+  // No word is named twice, or is taken for itself or for a word of another kind.
+  claim every word: Word { result.count(mistake => mistake.word == word) <= 1 }
+  claim every mistake in result { mistake.is_plausible() }
+
+  // The number is blamed just when the answer has neither that many pieces nor that many right
+  // ones.
+  spec meant = answer_in(instruction, arrangement)
+  claim if not arrangement.is_empty() and instruction.number is some(number) {
+    result.any(mistake => mistake.word == :number(number))
+      == (meant.size != number.value
+        and meant.count(placed => placed.piece.fits(instruction)) != number.value)
+  }
+
+  // Any other word is blamed just when a piece of the answer goes against it.
+  claim every word: Word {
+    if instruction.has(word) and word is not :number(_) {
+      result.any(mistake => mistake.word == word) == meant.any(placed => not agrees(placed, word))
+    }
+  }
+
+  // A number is taken for how many pieces the answer has, and another word for what one of them is.
+  claim every mistake in result {
+    match mistake.taken_for {
+      some(:number(number)) => number.value == meant.size
+      some(decoy) => meant.any(placed => agrees(placed, decoy) and not agrees(placed, mistake.word))
+      none => (mistake.word is :number(_) and meant.size > 5) or meant.any(it => it.spot == :mat)
+    }
+  }
+
   if arrangement.is_empty() { return [] }
   answer = answer_in(instruction, arrangement)
   proof refusal_has_a_reason(instruction, arrangement)
+  found = misreadings(instruction, answer)
+  prove if instruction.number is some(number) {
+    found.any(mistake => mistake.word == :number(number))
+      == is_misread(instruction, answer, :number(number))
+  }
+
+  found
+}
+
+fn misreadings(instruction: Instruction, answer: [Placed]) -> List<Mistake> {
+  claim every word: Word {
+    result.count(mistake => mistake.word == word)
+      == Int(instruction.has(word) and is_misread(instruction, answer, word))
+  }
+
+  claim every mistake in result { mistake.taken_for == word_shown(answer, mistake.word) }
+
   instruction.words()
     .filter(word => is_misread(instruction, answer, word))
     .map(word => Mistake { word, taken_for: word_shown(answer, word) })
@@ -143,6 +195,27 @@ proof fn refusal_has_a_reason(instruction: Instruction, arrangement: [Placed]) {
 
 // The pieces that the learner meant as their answer. The rest are strays, which get no word blamed.
 fn answer_in(instruction: Instruction, arrangement: [Placed]) -> List<Placed> {
+  claim result.is_empty() == arrangement.is_empty()
+  claim every placed in result { arrangement.has(placed) }
+
+  // Once anything is at the named place, the answer is all that's there and nothing else.
+  claim if arrangement.any(placed => placed.spot.fits(instruction)) {
+    result == arrangement.filter(placed => placed.spot.fits(instruction))
+  }
+
+  // Otherwise it's all that's on the patches with a right piece, or failing that the right thing.
+  spec right = arrangement.filter(placed => placed.piece.fits(instruction))
+  spec alike = arrangement.filter(placed => placed.piece.thing == instruction.thing)
+  claim if not arrangement.any(placed => placed.spot.fits(instruction)) {
+    if not right.is_empty() {
+      result == arrangement.filter(placed => right.any(other => other.spot == placed.spot))
+    } else if not alike.is_empty() {
+      result == arrangement.filter(placed => alike.any(other => other.spot == placed.spot))
+    } else {
+      result == arrangement
+    }
+  }
+
   delivered = delivered_for(instruction, arrangement)
   if delivered.is_empty() { misplaced_answer(instruction, arrangement) } else { delivered }
 }
@@ -166,6 +239,12 @@ fn likeness(instruction: Instruction, piece: Piece) -> Int {
 // Someone who brings two short pipes and a long one has understood "two", and so has someone who
 // brings one of each.
 fn is_misread(instruction: Instruction, answer: [Placed], word: Word) -> Bool {
+  claim if word is :number(number) {
+    result
+      == (answer.size != number.value
+        and answer.count(placed => placed.piece.fits(instruction)) != number.value)
+  }
+
   fitting = answer.filter(placed => placed.piece.fits(instruction))
   not bears_out(answer, word) and not (word is :number(_) and bears_out(fitting, word))
 }

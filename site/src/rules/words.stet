@@ -89,6 +89,12 @@ pub fn Word.kind(self) -> Kind {
 // No scene can offer a wrong alternative for "put" or "the", so those are met but never scored.
 pub fn Word.is_scored(self) -> Bool { @kind() != :helper }
 
+// A word can only be taken for another of its kind, and a size only for its opposite.
+pub fn Word.can_be_taken_for(self, decoy: Word) -> Bool {
+  if (self, decoy) is (:size(size), :size(other)) and size.shape != other.shape { return false }
+  @is_scored() and decoy != self and decoy.kind() == @kind()
+}
+
 pub fn Word.text(self) -> Text {
   match self {
     :number(number) => number.name

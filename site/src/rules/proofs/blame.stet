@@ -1,0 +1,53 @@
+// What a worker can count on being blamed for, and not being blamed for.
+part of judge
+
+// Once anything is at the named place, no piece that lies elsewhere changes what's blamed.
+pub proof fn strays_change_nothing(instruction: Instruction, tidy: [Placed], littered: [Placed]) {
+  require not tidy.is_empty()
+  require tidy == littered.filter(placed => placed.spot.fits(instruction))
+  claim mistakes(instruction, littered) == mistakes(instruction, tidy)
+}
+
+// Someone who mistakes one word for another, and does the rest right, is told just that.
+pub proof fn a_misheard_word_is_named(
+  instruction: Instruction,
+  word: Word,
+  decoy: Word,
+  arrangement: [Placed],
+) {
+  spec heard = instruction.swap_in(decoy)
+
+  require instruction.has(word) and word.can_be_taken_for(decoy)
+  require accepts(heard, arrangement) and arrangement.all(placed => is_right(heard, placed))
+
+  claim mistakes(instruction, arrangement) == [Mistake { word, taken_for: decoy }]
+
+  prove every placed in arrangement { placed.piece.fits(heard) and placed.spot.fits(heard) } by {
+    fits_by_words(heard, placed)
+  }
+
+  prove is_enough(heard, arrangement.size)
+  prove every placed in arrangement { agrees(placed, decoy) }
+  if word is :relation(_) | :landmark(_) {
+    prove arrangement.all(
+      placed => placed.piece.fits(instruction) and not placed.spot.fits(instruction)
+    )
+    prove arrangement.filter(placed => placed.piece.fits(instruction)) == arrangement
+    prove answer_in(instruction, arrangement) == arrangement
+  } else {
+    prove arrangement.all(placed => placed.spot.fits(instruction))
+    prove answer_in(instruction, arrangement) == arrangement
+  }
+
+  prove is_misread(instruction, arrangement, word)
+  prove every other: Word {
+    (instruction.has(other) and is_misread(instruction, arrangement, other)) == (other == word)
+  }
+
+  prove word_shown(arrangement, word) == decoy
+  spec found = misreadings(instruction, arrangement)
+  prove mistakes(instruction, arrangement) == found
+  prove every mistake in found { mistake.word == word }
+  prove found.count(mistake => mistake.word == word) == 1
+  prove found.size == 1
+}
