@@ -1,9 +1,8 @@
 // Watches the screen while a worker wanders about, and compares what they saw with what they earn.
-import json
-import test_tabs { BrowserTab, css, open_tab }
+import test_tabs { BrowserTab, css }
 import ./drill/voice { Voice }
 import ./hints/sheet
-import ./pages { Silence, carry, carry_out, go_to_office, read_order, sentence }
+import ./pages { Silence, carry, carry_out, go_to_office, read_order, resume, sentence }
 import ./rules/learner { Learner }
 import ./rules/words { Thing, Word, scored_words }
 
@@ -32,11 +31,7 @@ fn start_after(scenes: HeadStart) -> BrowserTab {
     played.apply(:next(seed))
   }
 
-  saved = `{"id":"jomar","name":"Jomar","language":"Tagalog","learner":` + json.encode(played) + `}`
-  tab = open_tab("/")
-  tab.store_file("workers/jomar", saved.bytes)
-  tab.visit("/?screen=drill&worker=jomar")
-  tab
+  resume(played)
 }
 
 // Those of the words whose picture or hint is anywhere on the screen.

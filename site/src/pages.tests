@@ -1,6 +1,8 @@
 // Steps that the page tests share.
+import json
 import test_tabs { BrowserTab, css, open_tab }
 import ./drill/voice { Voice }
+import ./rules/learner { Learner }
 
 // With no voice, a test can run in the simulated browser, which is much quicker than Chromium.
 pub data Silence {}
@@ -19,6 +21,15 @@ pub fn enroll(tab: BrowserTab, name: Str, language: Str) {
 pub fn start() -> BrowserTab {
   tab = open_tab("/")
   enroll(tab, "Jomar", "Tagalog")
+  tab
+}
+
+// Opens the drill for the same worker, saved at this point.
+pub fn resume(played: Learner) -> BrowserTab {
+  saved = `{"id":"jomar","name":"Jomar","language":"Tagalog","learner":` + json.encode(played) + `}`
+  tab = open_tab("/")
+  tab.store_file("workers/jomar", saved.bytes)
+  tab.visit("/?screen=drill&worker=jomar")
   tab
 }
 

@@ -1,5 +1,8 @@
 import test_tabs { BrowserTab, css }
-import ../pages { carry, carry_out, finish_scenes, on_mat, read_order, sentence, start }
+import ../pages { carry, carry_out, finish_scenes, on_mat, read_order, resume, sentence, start }
+import ../rules/learner
+import ../rules/samples { long_pipe, short_pipe, two_short_pipes }
+import ../rules/scene { Piece, Scene }
 
 with test_tabs
 
@@ -66,6 +69,20 @@ test "a wrong answer shows the word beside what it was taken for, until it's men
   tab.click("Next")
   expect sentence(tab) == "Bucket" and tab.is_visible("Remember")
   expect tab.texts(css(".hint")) == ["timba"]
+}
+
+test "with too few pipes and a stray chain, the number alone is marked, and recorded" {
+  stock: List<Piece> = [short_pipe, long_pipe, Piece { thing: :chain, scale: :greater }]
+  yard = Scene { stock, landmarks: [:mixer, :truck] }
+  tab = resume(learner.facing(two_short_pipes.swap_in(:landmark(:truck)), yard))
+  carry(tab, "short pipe", "behind the truck")
+  carry(tab, "long chain", "in front of the mixer")
+  tab.click("Check")
+  expect tab.texts(css(".missed")) == ["two"] and tab.texts(css(".taken strong")) == ["one"]
+
+  tab.click("My words")
+  expect tab.texts(css("[data-standing=mixed_up] strong")) == ["two"]
+  expect tab.texts(css("[data-standing=mixed_up] small")) == ["Taken for “one”"]
 }
 
 test "someone who does just what each sentence says learns all 27 words, meeting one at a time" {

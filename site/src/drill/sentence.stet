@@ -28,7 +28,7 @@ pub view Sentence(round: Round, on.look_up: Word) {
             class.focus={
               word == round.exercise.focus and round.purpose is :new_word | :hinted_review
             }
-            class.missed={round.mistakes.any(mistake => mistake.word == word)}
+            class.missed={round.marks(word)}
             class.earned={round.earned.has(word)}
             on.click={look_up(word)}
           >

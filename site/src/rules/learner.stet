@@ -2,13 +2,17 @@
 import json { Json }
 import ./progress { Progress, Review }
 import ./round { Move, Round }
-import ./words { Word }
+import ./words { Word, course }
 
 pub type Learner {
   pub readonly progress: Progress,
   pub readonly round: Round,
   pub readonly scene_number: Int = 1,
 }
+  // Each word of the instruction has a record, so no mistake or credit can go unrecorded.
+  claim every word in course {
+    if @round.instruction().has(word) { @progress.has_met(word) }
+  }
 
 pub Learner is Json
 
@@ -50,6 +54,20 @@ pub fn Learner.apply(edit self, step: Step) {
       } else {
         0
       }
+  }
+
+  // A check counts one mistake for each word that it's the first in the scene to mark, along with
+  // what the word was taken for. Nothing else counts as a mistake.
+  claim every word: Word {
+    (before, after) = ((old @progress).record(word), @progress.record(word))
+    if step == :check
+        and not old @round.is_done
+        and @round.marks(word)
+        and not (old @round).missed.has(word) {
+      @round.mistakes.any(it => it.word == word and round.adds_mistake(before, after, it))
+    } else {
+      after.misses == before.misses
+    }
   }
 
   // A misunderstood word is owed a scene until it earns credit in one that's built around it.

@@ -1,6 +1,8 @@
 import random { Rng }
+import ./compose { Exercise }
 import ./instruction { Instruction }
 import ./judge
+import ./scene { Scene }
 import ./words { has_room, Landmark, scored_words }
 
 pub fn answer(edit learner: Learner, instruction: Instruction) {
@@ -11,6 +13,12 @@ pub fn answer(edit learner: Learner, instruction: Instruction) {
   }
 
   learner.apply(:check)
+}
+
+// Someone who has just been dealt this scene, and has met every word.
+pub fn facing(instruction: Instruction, yard: Scene) -> Learner {
+  (dealt, progress) = round.practice(Exercise(instruction, yard, :thing(instruction.thing)))
+  Learner { progress, round: dealt, scene_number: 2 }
 }
 
 // The instruction as it's heard by someone who gets any number of its words wrong.

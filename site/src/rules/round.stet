@@ -4,7 +4,7 @@ import random
 import ./compose { Exercise }
 import ./instruction { Instruction }
 import ./judge { Mistake }
-import ./progress { Progress }
+import ./progress { Progress, Record, Review }
 import ./scene { Piece, Placed, Scene, Spot }
 import ./words { Word }
 
@@ -107,6 +107,29 @@ pub fn Round.check(edit self, edit progress: Progress) {
     }
   }
 
+  // It marks what the judge finds, and keeps a list of every word that's been marked in the round.
+  claim if not old @is_done { @mistakes == judge.mistakes(@instruction(), @arrangement) }
+  claim if not old @is_done {
+    every word: Word {
+      @missed.has(word) == ((old @missed).has(word) or @marks(word))
+    }
+  }
+
+  // A refusal records each word that it's the first to mark, and changes no other word's record.
+  claim if not old @is_done and not is_right {
+    every mistake in @mistakes {
+      if (old progress).has_met(mistake.word) and not (old @missed).has(mistake.word) {
+        adds_mistake((old progress).record(mistake.word), progress.record(mistake.word), mistake)
+      }
+    }
+  }
+
+  claim every word: Word {
+    if not is_right and (not @marks(word) or (old @missed).has(word)) {
+      progress.record(word) == (old progress).record(word)
+    }
+  }
+
   if @is_done { return }
   @mistakes = judge.mistakes(@instruction(), @arrangement)
   if judge.accepts(@instruction(), @arrangement) {
@@ -115,6 +138,9 @@ pub fn Round.check(edit self, edit progress: Progress) {
     @note_mistakes(edit progress)
   }
 }
+
+// Whether the latest check found this word wrong.
+pub fn Round.marks(self, word: Word) -> Bool { @mistakes.any(mistake => mistake.word == word) }
 
 // Only a first answer earns credit, and only for words that the learner managed unaided. So while
 // this is true, a worker's screens have to `explain` the word before they show its picture or hint.
@@ -137,13 +163,30 @@ fn Round.finish(edit self, edit progress: Progress) {
   }
 }
 
+// A mistake is counted, ends the word's streak, and has it owed a scene with its hint and decoy.
+pub spec fn adds_mistake(before: Record, after: Record, mistake: Mistake) -> Bool {
+  after.misses == before.misses + 1
+    and after.credits == before.credits
+    and after.streak == 0
+    and after.review == Review { taken_for: mistake.taken_for, shows_hint: true }
+}
+
 // Getting the same word wrong again in one round isn't a second mistake.
 fn Round.note_mistakes(edit self, edit progress: Progress) {
-  for mistake in @mistakes {
+  for at, mistake in @mistakes {
+    spec noted = @mistakes[..at]
+
+    invariant every word: Word {
+      @missed.has(word) == ((old @missed).has(word) or noted.any(it => it.word == word))
+    }
+
     invariant every word: Word {
       (before, after) = ((old progress).record(word), progress.record(word))
-      after == before
-        or (after.misses > before.misses and after.streak == 0 and after.review?.shows_hint == true)
+      if @missed.has(word) and not (old @missed).has(word) and (old progress).has_met(word) {
+        noted.any(it => it.word == word and adds_mistake(before, after, it))
+      } else {
+        after == before
+      }
     }
 
     if @missed.has(mistake.word) { continue }

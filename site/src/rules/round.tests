@@ -1,11 +1,16 @@
 import ./samples { before_mixer, behind_mixer, busy_yard, long_pipe, short_pipe, two_short_pipes }
 import ./words { course, scored_words }
 
-// "Put two short pipes behind the mixer", for a learner who has met every word.
-fn start(yard: Scene) -> (Round, Progress) {
+// A round of this exercise, for a learner who has met every word.
+pub fn practice(exercise: Exercise) -> (Round, Progress) {
   var progress = Progress()
   for word in course { progress.meet(word) }
-  (Round { exercise: Exercise(two_short_pipes, yard, :size(:short)), purpose: :practice }, progress)
+  (Round { exercise, purpose: :practice }, progress)
+}
+
+// "Put two short pipes behind the mixer"
+fn start(yard: Scene) -> (Round, Progress) {
+  practice(Exercise(two_short_pipes, yard, :size(:short)))
 }
 
 fn Round.bring(edit self, count: Int, piece: Piece, spot: Spot) {
@@ -63,6 +68,18 @@ test "a mistake counts once, and mending it finishes the round with no credit" {
   round.check(edit progress)
   expect round.is_done and round.mistakes.is_empty() and credits(progress).is_empty()
   expect deal(edit progress, :size(:short), 1).purpose == :hinted_review
+}
+
+test "a second wrong answer records its new words, and keeps the first decoy of an old one" {
+  var (round, progress) = start(busy_yard)
+  round.bring(1, short_pipe, behind_mixer)
+  round.check(edit progress)
+  round.bring(2, long_pipe, behind_mixer)
+  round.check(edit progress)
+  expect round.mistakes[0] == Mistake { word: :number(:two), taken_for: :number(:three) }
+  expect progress.words_that_are(:mixed_up) == [:number(:two), :size(:short)]
+  expect progress.record(:number(:two))
+    == Record { misses: 1, review: Review { taken_for: :number(:one), shows_hint: true } }
 }
 
 test "an empty yard is neither right nor a mistake" {
