@@ -1,8 +1,11 @@
 // One person's drill: their progress, and the round that they're in.
 import json { Json }
+import ./judge
 import ./progress { Progress, Review }
 import ./round { Move, Round }
 import ./words { Word, course }
+
+part proofs/credit
 
 pub type Learner {
   pub readonly progress: Progress,
@@ -27,6 +30,11 @@ pub fn Learner.new(seed: Int) -> Learner {
 pub fn Learner.scenes_done(self) -> Int { @scene_number - Int(not @round.is_done) }
 
 pub fn Learner.apply(edit self, step: Step) {
+  // A scene lasts until it's done and the learner asks for the next.
+  spec moves_on = step is :next(_) and old @round.is_done
+  claim @scene_number == old @scene_number + Int(moves_on)
+  claim moves_on or @round.exercise == old @round.exercise
+
   // Whatever the learner does, a word's credit changes only if the scene had a decoy for it.
   claim every word: Word {
     if @progress.record(word).credits != (old @progress).record(word).credits {
@@ -80,12 +88,25 @@ pub fn Learner.apply(edit self, step: Step) {
     }
   }
 
+  // A right answer earns a credit for each word that can still earn and that no stray goes against.
+  spec is_right = judge.accepts(old @round.instruction(), old @round.arrangement)
+  claim every word: Word {
+    if step == :check and is_right and (old @round).can_earn(word) {
+      @progress.record(word).credits
+        == (old @progress).record(word).credits + Int(judge.bears_out(old @round.arrangement, word))
+    }
+  }
+
   // A word that's looked up, or that can't earn credit now, earns none for the rest of the scene.
   claim every word: Word {
     if step == :explain(word) or not (old @round).can_earn(word) {
       @progress.record(word).credits == (old @progress).record(word).credits
         and (@scene_number != old @scene_number or not @round.can_earn(word))
     }
+  }
+
+  prove every word: Word {
+    if @round.instruction().has(word) { @progress.has_met(word) }
   }
 
   match step {

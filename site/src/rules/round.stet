@@ -23,6 +23,8 @@ pub type Round {
   pub readonly earned: List<Word> = [],
 }
   claim @exercise.scene.can_hold(@arrangement)
+  // A new or hinted scene shows its word from the start.
+  claim if @purpose is :new_word | :hinted_review { @explained.has(@exercise.focus) }
 
 pub Round is Json
 
@@ -45,6 +47,16 @@ pub fn deal(edit progress: Progress, last: Word?, seed: Int) -> Round {
   }
 
   claim every word: Word { progress.record(word) == (old progress).record(word) }
+
+  // The scene shows its word just when that's new or is owed its hint, and it shows no other.
+  spec focus = result.exercise.focus
+  claim (result.purpose == :new_word) == not (old progress).has_met(focus)
+  claim (result.purpose == :hinted_review) == (progress.record(focus).review?.shows_hint == true)
+  claim every word: Word {
+    result.explained.has(word) == (word == focus and result.purpose is :new_word | :hinted_review)
+  }
+
+  claim result.arrangement.is_empty() and result.missed.is_empty() and not result.is_done
 
   var rng = random.new(seed)
   exercise = compose.compose(progress, progress.next_focus(last), edit rng)

@@ -51,3 +51,10 @@ pub proof fn a_misheard_word_is_named(
   prove found.count(mistake => mistake.word == word) == 1
   prove found.size == 1
 }
+
+// A right answer with no strays goes against none of the instruction's words.
+pub proof fn a_tidy_answer_bears_out(instruction: Instruction, arrangement: [Placed], word: Word) {
+  require accepts(instruction, arrangement) and instruction.has(word)
+  require arrangement.all(placed => placed.spot.fits(instruction))
+  claim bears_out(arrangement, word)
+}
