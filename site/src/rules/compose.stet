@@ -36,6 +36,13 @@ pub fn compose(progress: Progress, focus: Word, edit rng: Rng) -> Exercise {
     }
   }
 
+  // It's about the word that was asked for, and its decoy is the very word that it was taken for.
+  spec can_be_built = progress.is_teachable() and progress.can_ask_about(focus)
+  claim if can_be_built { result.focus == focus and result.instruction.has(focus) }
+  claim if can_be_built and progress.record(focus).review?.taken_for is some(decoy) {
+    result.scene.is_decoy(result.instruction, focus, decoy) == progress.can_tempt_with(decoy)
+  }
+
   brief = Brief { progress, focus, decoy: progress.record(focus).review?.taken_for }
   instruction = brief.instruction(edit rng) else return first_exercise()
   Exercise { instruction, scene: brief.scene(instruction, edit rng), focus }
@@ -57,6 +64,7 @@ fn first_exercise() -> Exercise {
 
 // What an exercise is made from. `decoy` is what the learner last took the focus to mean.
 type Brief { progress: Progress, focus: Word, decoy: Word? }
+  claim @decoy == @progress.record(@focus).review?.taken_for
 
 // Whether the instruction may use this word. The focus shuts out the other words of its kind.
 fn Brief.may_use(self, word: Word) -> Bool {
@@ -64,9 +72,18 @@ fn Brief.may_use(self, word: Word) -> Bool {
   word == @focus or @progress.has_met(word)
 }
 
+spec fn Brief.has_usable_decoy(self) -> Bool {
+  @progress.is_teachable()
+    and @progress.has_met(@focus)
+    and @decoy is some(decoy)
+    and @focus.can_be_taken_for(decoy)
+    and @progress.can_tempt_with(decoy)
+}
+
 // Picks one of the options whose word may be used. It favors words that aren't learned yet.
 fn Brief.choose<T: Copy>(self, options: [T], word_of: fn(T) -> Word, edit rng: Rng) -> T? {
   claim if result is some(option) { options.has(option) and @may_use(word_of(option)) }
+  claim if result is none { options.all(option => not @may_use(word_of(option))) }
 
   usable = options.filter(option => @may_use(word_of(option)))
   unlearned = usable.filter(option => @progress.record(word_of(option)).streak < streak_to_learn)
@@ -87,6 +104,16 @@ fn Brief.instruction(self, edit rng: Rng) -> Instruction? {
   }
 
   claim if result is some(said) and said.landmark is some(named) { can_take(named, said.relation) }
+  claim if @progress.is_teachable() and @progress.can_ask_about(@focus) {
+    result is some(said) and said.has(@focus)
+  }
+
+  claim if result is some(said) and @has_usable_decoy() and @decoy is some(decoy) {
+    said.swap_in(decoy).makes_sense()
+      and if said.swap_in(decoy).landmark is some(named) {
+        can_take(named, said.swap_in(decoy).relation)
+      }
+  }
 
   things =
     Thing.all.filter(thing => if @focus is :size(size) { size.shape == thing.shape } else { true })
@@ -94,6 +121,17 @@ fn Brief.instruction(self, edit rng: Rng) -> Instruction? {
   relation = @choose(Relation.all.filter(it => @suits_focus(it)), it => :relation(it), edit rng)
   landmark = @landmark(relation, edit rng)
   has_place = relation is not none and landmark is not none
+  prove if @has_usable_decoy() { @progress.can_ask_about(@focus) }
+  proof if @progress.is_teachable() and @progress.can_ask_about(@focus) {
+    prove if @focus is :relation(wanted) { relation == wanted }
+    prove if @focus is :put { relation is not none }
+    prove if relation is some(chosen) { @progress.can_ask_about(:relation(chosen)) }
+    prove if @focus is :relation(_) | :put { has_place }
+    prove if @focus is :landmark(wanted) { landmark == wanted }
+    prove if @focus is :the { landmark is not none }
+    prove if relation is not none { has_place }
+  }
+
   Instruction {
     says_put: has_place and @may_use(:put),
     number: @choose(Number.all, it => :number(it), edit rng),
@@ -108,6 +146,11 @@ fn Brief.instruction(self, edit rng: Rng) -> Instruction? {
 // Some instructions leave the size open. One has to, if the size would give the thing away.
 fn Brief.size(self, thing: Thing, edit rng: Rng) -> Adjective? {
   claim if result is some(size) { size.shape == thing.shape and @may_use(:size(size)) }
+  claim if @decoy is some(:thing(decoy)) and decoy.shape != thing.shape {
+    result is none
+  } else if @focus is :size(size) and size.shape == thing.shape {
+    result == size
+  }
 
   if @decoy is some(:thing(decoy)) and decoy.shape != thing.shape { return none }
   if @focus is not :size(_) and rng.chance(0.2) { return none }
@@ -124,6 +167,14 @@ fn Brief.suits_focus(self, relation: Relation) -> Bool {
 // In a scene about a relation, the landmark should have room for its decoy too.
 fn Brief.landmark(self, relation: Relation?, edit rng: Rng) -> Landmark? {
   claim if result is some(named) { can_take(named, relation) and @may_use(:landmark(named)) }
+  claim every landmark: Landmark {
+    if can_take(landmark, relation) and @may_use(:landmark(landmark)) {
+      result is some(named)
+        and if @decoy is some(:relation(decoy)) and has_room(landmark, decoy) {
+          has_room(named, decoy)
+        }
+    }
+  }
 
   roomy = Landmark.all.filter(landmark => can_take(landmark, relation))
   if @decoy is some(:relation(decoy)) {
@@ -146,6 +197,14 @@ fn Brief.scene(self, instruction: Instruction, edit rng: Rng) -> Scene {
     if instruction.has(word) and word.is_scored() { result.offers_alternative(instruction, word) }
   }
 
+  claim if @decoy is some(decoy) and instruction.has(@focus) and @focus.can_be_taken_for(decoy) {
+    spec heard = instruction.swap_in(decoy)
+    if heard.makes_sense()
+        and (if heard.landmark is some(named) { can_take(named, heard.relation) }) {
+      result.allows(heard)
+    }
+  }
+
   other_thing = @other_thing(instruction, edit rng)
   var scene = Scene { stock: stock_of(instruction.thing, other_thing, edit rng), landmarks: [] }
   if instruction.landmark is some(named) {
@@ -157,6 +216,15 @@ fn Brief.scene(self, instruction: Instruction, edit rng: Rng) -> Scene {
   // The other thing is the decoy for the thing, as the other landmark is for the landmark.
   prove scene.is_decoy(instruction, :thing(instruction.thing), :thing(other_thing))
   proof other_decoys(scene, instruction)
+  prove if @decoy is some(decoy)
+      and instruction.has(@focus)
+      and @focus.can_be_taken_for(decoy)
+      and instruction.swap_in(decoy).makes_sense() {
+    scene.stock.any(piece => piece.fits(instruction.swap_in(decoy)))
+  } by {
+    cases @focus
+  }
+
   scene
 }
 
@@ -192,6 +260,11 @@ fn stock_of(wanted: Thing, other: Thing, edit rng: Rng) -> List<Piece> {
 
 fn Brief.other_thing(self, instruction: Instruction, edit rng: Rng) -> Thing {
   claim result != instruction.thing and instruction.swap_in(:thing(result)).makes_sense()
+  claim if @decoy is some(:thing(decoy))
+      and decoy != instruction.thing
+      and instruction.swap_in(:thing(decoy)).makes_sense() {
+    result == decoy
+  }
 
   others = Thing.all.filter(thing => {
     thing != instruction.thing and instruction.swap_in(:thing(thing)).makes_sense()
@@ -203,6 +276,9 @@ fn Brief.other_thing(self, instruction: Instruction, edit rng: Rng) -> Thing {
 
 fn Brief.other_landmark(self, named: Landmark, relation: Relation?, edit rng: Rng) -> Landmark {
   claim result != named and can_take(result, relation)
+  claim if @decoy is some(:landmark(decoy)) and decoy != named and can_take(decoy, relation) {
+    result == decoy
+  }
 
   others = Landmark.all.filter(landmark => landmark != named and can_take(landmark, relation))
   if @decoy is some(:landmark(decoy)) and others.has(decoy) { return decoy }

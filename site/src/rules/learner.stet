@@ -12,6 +12,7 @@ pub type Learner {
   pub readonly round: Round,
   pub readonly scene_number: Int = 1,
 }
+  claim @progress.is_teachable()
   // Each word of the instruction has a record, so no mistake or credit can go unrecorded.
   claim every word in course {
     if @round.instruction().has(word) { @progress.has_met(word) }
@@ -88,8 +89,45 @@ pub fn Learner.apply(edit self, step: Step) {
     }
   }
 
-  // A right answer earns a credit for each word that can still earn and that no stray goes against.
+  // Until then it keeps its decoy. Its hint stops once a scene of its own is right at the first
+  // try.
   spec is_right = judge.accepts(old @round.instruction(), old @round.arrangement)
+  spec passes =
+    step == :check and is_right and not old @round.is_done and old @round.missed.is_empty()
+  claim every word: Word {
+    (before, after) = ((old @progress).record(word), @progress.record(word))
+    if after.misses == before.misses {
+      if not passes or word != old @round.exercise.focus {
+        after.review == before.review
+      } else if after.credits > before.credits {
+        after.review is none
+      } else {
+        after.review == before.review.map(review => Review { ..review, shows_hint: false })
+      }
+    }
+  }
+
+  // While any word is owed a scene and isn't resting, the next scene is about one that's owed. One
+  // that's owed its hint goes first.
+  claim every word: Word {
+    if moves_on and (old @progress).record(word).review is some(review) {
+      (if review.shows_hint { @round.purpose == :hinted_review })
+        and if word != old @round.exercise.focus {
+          (old @progress).record(@round.exercise.focus).review is not none
+        }
+    }
+  }
+
+  // That scene has its word in the instruction, and the very decoy that the word was taken for.
+  claim if moves_on { @round.instruction().has(@round.exercise.focus) }
+  claim if moves_on and (old @progress).record(@round.exercise.focus).review is some(review) {
+    @round.purpose == (if review.shows_hint { :hinted_review } else { :review })
+      and if review.taken_for is some(decoy) and (old @progress).can_tempt_with(decoy) {
+        @round.scene().is_decoy(@round.instruction(), @round.exercise.focus, decoy)
+      }
+  }
+
+  // A right answer earns a credit for each word that can still earn and that no stray goes against.
   claim every word: Word {
     if step == :check and is_right and (old @round).can_earn(word) {
       @progress.record(word).credits

@@ -88,3 +88,14 @@ test "stars and owed scenes agree with a plain tally, whatever the learner gets 
     last = focus
   }
 }
+
+test "a saved learner reads back, unless a word in it could never be given a scene" {
+  saved = json.encode(Learner(1))
+  expect json.try_decode<Learner>(saved) == Learner(1)
+
+  // "Under" is said to have been met, though no landmark has.
+  under = `[{"relation":"under"},{"credits":0,"misses":0,"streak":0}],`
+  bucket = `[{"thing":"bucket"},{"credits":0,"misses":0,"streak":0}],`
+  expect json.try_decode<Learner>(saved.replace(`"records":[`, `"records":[` + under)) is none
+  expect json.try_decode<Learner>(saved.replace(`"records":[`, `"records":[` + bucket)) is not none
+}

@@ -1,7 +1,7 @@
 // What a learner has shown about each word, and which word to work on next.
 import json { Json }
 import ./judge { Mistake }
-import ./words { Word, course, scored_words }
+import ./words { Landmark, Relation, Thing, Word, course, has_room, scored_words }
 
 // A word is learned after this many credits with no mistake between them.
 pub const streak_to_learn = 3
@@ -28,6 +28,38 @@ pub type Standing = unmet | met | learning | mixed_up | learned
 pub fn Progress.has_met(self, word: Word) -> Bool { @records.has(word) }
 
 pub fn Progress.record(self, word: Word) -> Record { @records.get(word) else Record {} }
+
+// Whether the words that have been met are enough to build an instruction around this one.
+pub fn Progress.can_ask_about(self, word: Word) -> Bool {
+  has_thing = Thing.all.any(thing => @has_met(:thing(thing)))
+  match word {
+    :thing(_) => true
+    :number(_) | :landmark(_) => has_thing
+    :size(size) => Thing.all.any(thing => thing.shape == size.shape and @has_met(:thing(thing)))
+    :relation(relation) => has_thing and @has_met_room(relation)
+    :the => has_thing and Landmark.all.any(landmark => @has_met(:landmark(landmark)))
+    :put => has_thing and Relation.all.any(relation => @has_met(:relation(relation)))
+  }
+}
+
+// "Under" can't be a decoy until a landmark with room under it has been met, since naming one would
+// bring in a new word. The same goes for "on".
+pub spec fn Progress.can_tempt_with(self, decoy: Word) -> Bool {
+  if decoy is :relation(relation) { @has_met_room(relation) } else { true }
+}
+
+fn Progress.has_met_room(self, relation: Relation) -> Bool {
+  Landmark.all.any(landmark => has_room(landmark, relation) and @has_met(:landmark(landmark)))
+}
+
+// Whether each word that's been met can be given a scene of its own, with a decoy that suits it.
+pub fn Progress.is_teachable(self) -> Bool {
+  course.all(word => not @has_met(word) or (@can_ask_about(word) and @record(word).suits(word)))
+}
+
+fn Record.suits(self, word: Word) -> Bool {
+  if @review?.taken_for is some(decoy) { word.can_be_taken_for(decoy) } else { true }
+}
 
 pub fn Progress.standing(self, word: Word) -> Standing {
   // Three credits since its last mistake make a word learned, and nothing else has a say.
@@ -84,15 +116,33 @@ pub fn Progress.next_focus(self, last: Word?) -> Word {
     }
   }
 
+  // And one that's owed its hint goes before those.
+  claim every word: Word {
+    if @record(word).review?.shows_hint == true { @record(result).review?.shows_hint == true }
+  }
+
+  // The course is in an order that lets each new word be asked about when its turn comes.
+  claim if @is_teachable() { @can_ask_about(result) }
+
   owed = @words_owed_a_scene()
   if owed.first_where(word => @record(word).review?.shows_hint else false) is some(word) {
     return word
   }
 
   if owed.first_where(word => word != last) is some(word) { return word }
-  if @is_ready_for_more() and @words_that_are(:unmet).first() is some(word) { return word }
+  if @is_ready_for_more() and course.find_where(word => not @has_met(word)) is some(position) {
+    proof course_builds_up(self, position)
+    return course[position]
+  }
+
   rested = scored_words.filter(word => @has_met(word) and word != last)
   rested.min_by(word => (@record(word).streak, @record(word).credits)) else course[0]
+}
+
+proof fn course_builds_up(progress: Progress, position: Int) {
+  require 0 <= position < course.size
+  require every earlier in 0..position { progress.has_met(course[earlier]) }
+  claim progress.can_ask_about(course[position]) by { cases position }
 }
 
 fn Progress.words_owed_a_scene(self) -> List<Word> {

@@ -34,6 +34,9 @@ pub fn Round.scene(self) -> Scene { @exercise.scene }
 
 // Starts the round that follows one about `last`. The learner then has met all of its words.
 pub fn deal(edit progress: Progress, last: Word?, seed: Int) -> Round {
+  claim never panics
+  claim terminates
+
   // The instruction brings in one new word at most.
   claim every word: Word {
     if result.instruction().has(word) {
@@ -54,6 +57,18 @@ pub fn deal(edit progress: Progress, last: Word?, seed: Int) -> Round {
   claim (result.purpose == :hinted_review) == (progress.record(focus).review?.shows_hint == true)
   claim every word: Word {
     result.explained.has(word) == (word == focus and result.purpose is :new_word | :hinted_review)
+  }
+
+  // It's about the word whose turn it is, and has the very decoy that the word was taken for.
+  claim if (old progress).is_teachable() {
+    progress.is_teachable()
+      and focus == (old progress).next_focus(last)
+      and result.instruction().has(focus)
+  }
+
+  claim if (old progress).is_teachable()
+      and progress.record(focus).review?.taken_for is some(decoy) {
+    result.scene().is_decoy(result.instruction(), focus, decoy) == progress.can_tempt_with(decoy)
   }
 
   claim result.arrangement.is_empty() and result.missed.is_empty() and not result.is_done
@@ -141,6 +156,8 @@ pub fn Round.check(edit self, edit progress: Progress) {
       progress.record(word) == (old progress).record(word)
     }
   }
+
+  claim if (old progress).is_teachable() { progress.is_teachable() }
 
   if @is_done { return }
   @mistakes = judge.mistakes(@instruction(), @arrangement)
