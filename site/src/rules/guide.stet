@@ -1,10 +1,17 @@
 // Leads a learner who is stuck to a right answer, one move at a time.
+import ./instruction { Instruction }
 import ./judge
+import ./learner { Learner }
+import ./progress { Progress }
 import ./round { Move, Round }
+import ./scene { Placed }
+
+part proofs/reach
 
 // The move to make next, or none once the arrangement is right.
 pub fn next_move(round: Round) -> Move? {
   claim (result is none) == judge.accepts(round.instruction(), round.arrangement)
+  claim if not round.is_done and result is some(move) { round.permits(move) }
 
   instruction = round.instruction()
   if judge.accepts(instruction, round.arrangement) { return none }

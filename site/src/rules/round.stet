@@ -95,8 +95,37 @@ pub fn Round.left_in_store(self, piece: Piece) -> Int {
 // None stands for the store.
 pub data Move { piece: Piece, from: Spot?, to: Spot? }
 
+// Whether there's such a piece to pick up, and such a place to put it.
+pub spec fn Round.permits(self, move: Move) -> Bool {
+  has_piece = if move.from is some(spot) {
+    @arrangement.has(Placed { piece: move.piece, spot })
+  } else {
+    @scene().stock.has(move.piece) and @left_in_store(move.piece) > 0
+  }
+
+  not @is_done and has_piece and if move.to is some(spot) { @scene().has_spot(spot) }
+}
+
+// The piece at one end of the move, or nothing if that end is the store.
+pub spec fn Move.piece_at(self, end: Spot?) -> [Placed] {
+  if end is some(spot) { [Placed { piece: @piece, spot }] } else { [] }
+}
+
 // A move that can't be made changes nothing.
 pub fn Round.move(edit self, move: Move) {
+  claim never panics
+  claim identical(self, Round { ..old self, arrangement: @arrangement })
+
+  // Every move that can be made is, and no other piece stirs.
+  claim if (old self).permits(move) {
+    is_permutation(
+      @arrangement + move.piece_at(move.from),
+      old @arrangement + move.piece_at(move.to),
+    )
+  } else {
+    @arrangement == old @arrangement
+  }
+
   if @is_done { return }
   Move { piece, from, to } = move
   var after = copy @arrangement
