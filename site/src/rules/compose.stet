@@ -13,11 +13,12 @@ pub type Exercise {
   pub readonly focus: Word,
 }
   claim @scene.allows(@instruction)
+  claim @scene.fits_the_yard()
 
 pub Exercise is Json
 
 pub fn Exercise.new(instruction: Instruction, scene: Scene, focus: Word) -> Exercise {
-  require scene.allows(instruction)
+  require scene.allows(instruction) and scene.fits_the_yard()
 
   Exercise { instruction, scene, focus }
 }

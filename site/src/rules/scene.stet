@@ -30,6 +30,13 @@ pub data Placed { piece: Piece, spot: Spot }
 // The store has a pile of each piece in `stock`.
 pub data Scene { stock: List<Piece>, landmarks: List<Landmark> }
 
+// The drawing has room for four piles, and a bay each for two landmarks.
+pub fn Scene.fits_the_yard(self) -> Bool {
+  @stock.size <= 4
+    and @landmarks.size <= 2
+    and (@landmarks.size < 2 or @landmarks[0] != @landmarks[1])
+}
+
 pub fn Scene.has_spot(self, spot: Spot) -> Bool {
   match spot {
     :mat => @landmarks.is_empty()

@@ -2,6 +2,8 @@
 import ../rules/scene { Patch, Piece, Scene, Spot }
 import ../rules/words { Landmark, has_room }
 
+part proofs/room
+
 pub data Point { x: F64, y: F64 }
 
 pub data Area { x: F64, y: F64, width: F64, height: F64 }
@@ -71,12 +73,20 @@ pub fn Layout.bay(self, landmark: Landmark?) -> Point {
 }
 
 fn spots_by(landmark: Landmark) -> List<Spot> {
+  claim every patch: Patch {
+    result.has(:by(landmark, patch)) == has_room(landmark, patch.relation)
+  }
+
+  claim every spot in result { spot is :by(beside, _) and beside == landmark }
+
   Patch.all
     .filter(patch => has_room(landmark, patch.relation))
     .map(patch => Spot.by(landmark, patch))
 }
 
 pub fn Layout.spots(self) -> List<Spot> {
+  claim every spot: Spot { result.has(spot) == @scene.has_spot(spot) }
+
   if @scene.landmarks.is_empty() { [:mat] } else { @scene.landmarks.flat_map(it => spots_by(it)) }
 }
 

@@ -1,5 +1,9 @@
 import test_tabs { BrowserTab, css }
-import ../pages { Order, finish_scenes, read_order, sentence, start }
+import ../pages { Order, finish_scenes, read_order, resume, sentence, start }
+import ../rules/instruction { Instruction }
+import ../rules/learner
+import ../rules/samples { long_pipe, short_pipe, small_bucket }
+import ../rules/scene { Piece, Scene }
 
 with test_tabs
 
@@ -62,4 +66,60 @@ test "a long or big piece is drawn much wider than a short or small one" {
 
 fn drawn_width(tab: BrowserTab, piece: Str) -> F64 {
   tab.bounding_boxes(css("[aria-label='Store: {piece}'] .body"))[0].width
+}
+
+const piles = ["short pipe", "long pipe", "small bucket", "big bucket"]
+
+// Opens a yard with those piles, and with the landmark at this position in the list and the next.
+fn open_yard(position: Size) -> (BrowserTab, List<Text>) {
+  landmarks: List<Landmark> = [Landmark.all[position], Landmark.all[(position + 1) % 5]]
+  stock: List<Piece> = [
+    short_pipe,
+    long_pipe,
+    small_bucket,
+    Piece { ..small_bucket, scale: :greater },
+  ]
+  said = Instruction { thing: :pipe, relation: :behind, landmark: landmarks[0] }
+  (
+    resume(learner.facing(said, Scene { stock, landmarks })),
+    landmarks.flat_map(it => places_by(it.name)),
+  )
+}
+
+fn places_by(landmark: Str) -> List<Text> {
+  var relations: List<Text> = ["behind", "left of", "right of", "in front of"]
+  if landmark is "truck" | "bench" | "scaffold" { relations.push("on") }
+  if landmark is "bench" | "scaffold" { relations.push("under") }
+  relations.map(relation => "{relation} the {landmark}")
+}
+
+test "every pile and patch is in the window, and a drag or a tap reaches it" {
+  set_time_limit(2m)
+  (tab, places) = open_yard(each(0..5))
+  (width, height) = each((1280, 720), (360, 640))
+  tab.resize(width, height)
+  expect tab.count(css(".patch")) == places.size and tab.count(css(".pile")) == 4
+  for box in tab.bounding_boxes(css(".chalk, .shelf")) {
+    expect box.x >= 0.0 and box.x + box.width <= F64(width)
+    expect box.y >= 0.0 and box.y + box.height <= F64(height)
+  }
+
+  for index, place in places {
+    (dragged, tapped) = (piles[index % 4], piles[(index + 1) % 4])
+    tab.drag("Store: {dragged}", place)
+    tab.click("Store: {tapped}")
+    tab.click(place)
+    expect tab.attribute(place, "aria-description") == "{dragged}, {tapped}"
+  }
+
+  // With every patch in use, each piece can still be taken back.
+  for place in places {
+    for _ in 0..2 {
+      tab.drag(css("[aria-label='{place}'] > g:last-child .piece"), "Store: short pipe")
+    }
+
+    expect tab.attribute(place, "aria-description") == ""
+  }
+
+  expect tab.count(css(".pile .piece")) == 24
 }
