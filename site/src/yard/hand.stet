@@ -4,6 +4,8 @@ import ../rules/round { Move }
 import ../rules/scene { Piece, Spot }
 import ./layout { Point, Target }
 
+part proofs/gestures
+
 // `from` is none for a piece in the store, and `index` is its place in its heap.
 pub data Grip { piece: Piece, from: Spot?, index: Int }
 
@@ -21,7 +23,11 @@ pub type Hand {
   has_dragged: Bool = false,
 }
 
-pub fn Hand.new() -> Hand { Hand {} }
+pub fn Hand.new() -> Hand {
+  claim result.is_free()
+
+  Hand {}
+}
 
 pub fn Hand.held(self) -> Grip? {
   if @dragged_to is none { @chosen } else { @press?.grip }
@@ -63,7 +69,11 @@ pub fn Hand.tap(edit self, target: Target, grip: Grip?, is_by_pointer: Bool) -> 
   none
 }
 
-pub fn Hand.let_go(edit self) { self = Hand { has_dragged: @has_dragged } }
+pub fn Hand.let_go(edit self) {
+  claim @is_free()
+
+  self = Hand { has_dragged: @has_dragged }
+}
 
 fn move_of(grip: Grip, target: Target) -> Move? {
   to: Spot? = if target is :spot(spot) { spot } else { none }
