@@ -73,6 +73,7 @@ fn Brief.may_use(self, word: Word) -> Bool {
   word == @focus or @progress.has_met(word)
 }
 
+// Whether the focus was taken for a word that a scene can offer without bringing in a new one.
 spec fn Brief.has_usable_decoy(self) -> Bool {
   @progress.is_teachable()
     and @progress.has_met(@focus)
@@ -110,10 +111,7 @@ fn Brief.instruction(self, edit rng: Rng) -> Instruction? {
   }
 
   claim if result is some(said) and @has_usable_decoy() and @decoy is some(decoy) {
-    said.swap_in(decoy).makes_sense()
-      and if said.swap_in(decoy).landmark is some(named) {
-        can_take(named, said.swap_in(decoy).relation)
-      }
+    can_be_staged(said.swap_in(decoy))
   }
 
   things =
@@ -190,6 +188,11 @@ fn can_take(landmark: Landmark, relation: Relation?) -> Bool {
   has_room(landmark, relation else :in_front_of)
 }
 
+// Whether some scene would allow the instruction.
+spec fn can_be_staged(said: Instruction) -> Bool {
+  said.makes_sense() and if said.landmark is some(named) { can_take(named, said.relation) }
+}
+
 fn Brief.scene(self, instruction: Instruction, edit rng: Rng) -> Scene {
   proved require instruction.makes_sense()
   proved require if instruction.landmark is some(named) { can_take(named, instruction.relation) }
@@ -199,11 +202,7 @@ fn Brief.scene(self, instruction: Instruction, edit rng: Rng) -> Scene {
   }
 
   claim if @decoy is some(decoy) and instruction.has(@focus) and @focus.can_be_taken_for(decoy) {
-    spec heard = instruction.swap_in(decoy)
-    if heard.makes_sense()
-        and (if heard.landmark is some(named) { can_take(named, heard.relation) }) {
-      result.allows(heard)
-    }
+    if can_be_staged(instruction.swap_in(decoy)) { result.allows(instruction.swap_in(decoy)) }
   }
 
   other_thing = @other_thing(instruction, edit rng)
@@ -217,15 +216,6 @@ fn Brief.scene(self, instruction: Instruction, edit rng: Rng) -> Scene {
   // The other thing is the decoy for the thing, as the other landmark is for the landmark.
   prove scene.is_decoy(instruction, :thing(instruction.thing), :thing(other_thing))
   proof other_decoys(scene, instruction)
-  prove if @decoy is some(decoy)
-      and instruction.has(@focus)
-      and @focus.can_be_taken_for(decoy)
-      and instruction.swap_in(decoy).makes_sense() {
-    scene.stock.any(piece => piece.fits(instruction.swap_in(decoy)))
-  } by {
-    cases @focus
-  }
-
   scene
 }
 

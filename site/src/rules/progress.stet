@@ -131,18 +131,11 @@ pub fn Progress.next_focus(self, last: Word?) -> Word {
 
   if owed.first_where(word => word != last) is some(word) { return word }
   if @is_ready_for_more() and course.find_where(word => not @has_met(word)) is some(position) {
-    proof course_builds_up(self, position)
     return course[position]
   }
 
   rested = scored_words.filter(word => @has_met(word) and word != last)
   rested.min_by(word => (@record(word).streak, @record(word).credits)) else course[0]
-}
-
-proof fn course_builds_up(progress: Progress, position: Int) {
-  require 0 <= position < course.size
-  require every earlier in 0..position { progress.has_met(course[earlier]) }
-  claim progress.can_ask_about(course[position]) by { cases position }
 }
 
 fn Progress.words_owed_a_scene(self) -> List<Word> {

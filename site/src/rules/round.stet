@@ -171,6 +171,8 @@ pub fn Round.check(edit self, edit progress: Progress) {
     }
   }
 
+  claim @is_done or @arrangement.is_empty() or not @missed.is_empty()
+
   // A refusal records each word that it's the first to mark, and changes no other word's record.
   claim if not old @is_done and not is_right {
     every mistake in @mistakes {
@@ -186,6 +188,15 @@ pub fn Round.check(edit self, edit progress: Progress) {
     }
   }
 
+  // A right answer adds to a word's streak what it adds to its credits, and counts no mistake.
+  claim every word: Word {
+    (before, after) = ((old progress).record(word), progress.record(word))
+    if is_right {
+      after.misses == before.misses
+        and after.streak == before.streak + after.credits - before.credits
+    }
+  }
+
   claim if (old progress).is_teachable() { progress.is_teachable() }
 
   if @is_done { return }
@@ -194,6 +205,9 @@ pub fn Round.check(edit self, edit progress: Progress) {
     @finish(edit progress)
   } else {
     @note_mistakes(edit progress)
+
+    // The first word that's marked shows that the list isn't empty.
+    prove @arrangement.is_empty() or @missed.has(@mistakes[0].word)
   }
 }
 
@@ -231,6 +245,10 @@ pub spec fn adds_mistake(before: Record, after: Record, mistake: Mistake) -> Boo
 
 // Getting the same word wrong again in one round isn't a second mistake.
 fn Round.note_mistakes(edit self, edit progress: Progress) {
+  claim every word: Word {
+    @missed.has(word) == ((old @missed).has(word) or @marks(word))
+  }
+
   for at, mistake in @mistakes {
     spec noted = @mistakes[..at]
 

@@ -17,6 +17,8 @@ pub fn Learner.after_all(self, steps: [Step]) -> Learner {
   var later = self
   for at, step in steps {
     invariant later.scene_number >= @scene_number
+
+    // No step lets a word earn again, and only a check or a look stops it from earning.
     invariant every word: Word { stays_barred(self, later, word) }
     invariant every word: Word { stays_open(self, steps[..at], later, word) }
 
@@ -57,6 +59,9 @@ pub proof fn only_a_first_answer_earns(worker: Learner, word: Word, steps: [Step
   claim judge.accepts(worker.round.instruction(), worker.round.arrangement)
     or answered.credits(word) == worker.credits(word)
   claim answered.earns_nothing(word, steps)
+
+  // A right answer ends the scene, and a wrong one is remembered.
+  prove answered.round.is_done or not answered.round.missed.is_empty()
 }
 
 // A word earns nothing in the scene that brings it in, or in the one that's owed its hint.
@@ -100,7 +105,5 @@ pub proof fn a_right_first_answer_earns(worker: Learner, seed: Int, word: Word, 
 
   prove dealt.round.scene().offers_alternative(said, word)
   prove dealt.round.can_earn(word) and dealt.credits(word) == worker.credits(word)
-  prove ready.round.can_earn(word) and ready.round.instruction() == said
-  prove ready.progress.has_met(word)
   judge.a_tidy_answer_bears_out(said, ready.round.arrangement, word)
 }
