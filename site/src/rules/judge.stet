@@ -133,7 +133,12 @@ pub fn mistakes(instruction: Instruction, arrangement: [Placed]) -> List<Mistake
     match mistake.taken_for {
       some(:number(number)) => number.value == meant.size
       some(decoy) => meant.any(placed => agrees(placed, decoy) and not agrees(placed, mistake.word))
-      none => (mistake.word is :number(_) and meant.size > 5) or meant.any(it => it.spot == :mat)
+      none => if mistake.word is :number(_) {
+        meant.size > 5
+      } else {
+        // No scene has both a mat and a landmark, so the drill never gets this.
+        mistake.word is :relation(_) | :landmark(_) and meant.any(it => it.spot == :mat)
+      }
     }
   }
 

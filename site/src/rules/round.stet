@@ -245,6 +245,16 @@ pub spec fn adds_mistake(before: Record, after: Record, mistake: Mistake) -> Boo
 
 // Getting the same word wrong again in one round isn't a second mistake.
 fn Round.note_mistakes(edit self, edit progress: Progress) {
+  proved require every one in @mistakes {
+    every other in @mistakes { one.word != other.word or one == other }
+  }
+
+  claim every mistake in @mistakes {
+    if (old progress).has_met(mistake.word) and not (old @missed).has(mistake.word) {
+      adds_mistake((old progress).record(mistake.word), progress.record(mistake.word), mistake)
+    }
+  }
+
   claim every word: Word {
     @missed.has(word) == ((old @missed).has(word) or @marks(word))
   }

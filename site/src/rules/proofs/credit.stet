@@ -81,6 +81,11 @@ pub proof fn a_new_or_hinted_word_earns_nothing(
   claim dealt.earns_nothing(word, steps)
 }
 
+// The same goes for a worker's very first scene, whose only word is new.
+pub proof fn the_first_scene_earns_nothing(seed: Int, word: Word, steps: [Step]) {
+  claim Learner(seed).earns_nothing(word, steps)
+}
+
 // A word that's looked up earns nothing for the rest of the scene.
 pub proof fn a_word_looked_up_earns_nothing(worker: Learner, word: Word, steps: [Step]) {
   claim worker.after(:explain(word)).earns_nothing(word, steps)
