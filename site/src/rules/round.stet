@@ -259,6 +259,12 @@ fn Round.note_mistakes(edit self, edit progress: Progress) {
     @missed.has(word) == ((old @missed).has(word) or @marks(word))
   }
 
+  claim every word: Word {
+    if not @marks(word) or (old @missed).has(word) {
+      progress.record(word) == (old progress).record(word)
+    }
+  }
+
   for at, mistake in @mistakes {
     spec noted = @mistakes[..at]
 
