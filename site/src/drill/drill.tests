@@ -1,5 +1,7 @@
 import test_tabs { BrowserTab, css }
-import ../pages { carry, carry_out, finish_scenes, on_mat, read_order, resume, sentence, start }
+import ../pages {
+  Order, carry, carry_out, finish_scenes, on_mat, read_order, resume, sentence, start,
+}
 import ../rules/learner
 import ../rules/samples { long_pipe, short_pipe, two_short_pipes }
 import ../rules/scene { Piece, Scene }
@@ -83,6 +85,24 @@ test "with too few pipes and a stray chain, the number alone is marked, and reco
   tab.click("My words")
   expect tab.texts(css("[data-standing=mixed_up] strong")) == ["two"]
   expect tab.texts(css("[data-standing=mixed_up] small")) == ["Taken for “one”"]
+}
+
+test "a word that's wrong in every scene gets its hinted scene, though another is owed one too" {
+  tab = start()
+  while not sentence(tab).starts_with("Put") { finish_scenes(tab, 1) }
+  number = tab.texts(css("h1 button"))[1]
+
+  // The number is wrong just this once, but "behind" is taken for "in front of" every time.
+  carry_out(tab, Order { ..read_order(tab), count: 3, place: "in front of the mixer" })
+  var hinted = List<Text>()
+  for _ in 0..4 {
+    tab.click("Clear")
+    finish_scenes(tab, 1)
+    hinted.push(tab.texts(css(".word-card strong")).join(""))
+    carry_out(tab, Order { ..read_order(tab), place: "in front of the mixer" })
+  }
+
+  expect hinted == [number, "behind", number, "behind"]
 }
 
 test "someone who does just what each sentence says learns all 27 words, meeting one at a time" {

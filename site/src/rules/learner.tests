@@ -89,6 +89,30 @@ test "stars and owed scenes agree with a plain tally, whatever the learner gets 
   }
 }
 
+test "three words that are owed a scene all get one, even if none of them earns credit in it" {
+  var learner = Learner(1)
+  while learner.round.exercise.focus != :put {
+    answer(edit learner, learner.round.instruction())
+    learner.apply(:next(learner.scene_number))
+  }
+
+  said = learner.round.instruction()
+  other = learner.round.scene().landmarks.first_where(it => it != :mixer) else panic("it has two")
+  answer(edit learner, Instruction { ..said, number: :three, relation: :next_to, landmark: other })
+  answer(edit learner, said)
+
+  // This worker taps each scene's word, to hear it said.
+  var reviewed = Set<Word>()
+  for seed in 0..6 {
+    learner.apply(:next(seed))
+    if learner.round.purpose == :review { reviewed.add(learner.round.exercise.focus) }
+    learner.apply(:explain(learner.round.exercise.focus))
+    answer(edit learner, learner.round.instruction())
+  }
+
+  expect reviewed.size == 3
+}
+
 test "a saved learner reads back, unless a word in it could never be given a scene" {
   saved = json.encode(Learner(1))
   expect json.try_decode<Learner>(saved) == Learner(1)
