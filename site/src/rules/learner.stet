@@ -6,6 +6,7 @@ import ./round { Move, Round }
 import ./words { Word, course }
 
 part proofs/credit
+part proofs/turns
 
 pub type Learner {
   pub readonly progress: Progress,

@@ -120,6 +120,18 @@ pub const course: List<Word> = [
 
 claim every word: Word { course.has(word) }
 
+// How many words come between `last` and this one, going round and round the course.
+pub fn Word.wait_after(self, last: Word?) -> Int {
+  (from, to) = (last?.position() else -1, @position())
+  if to > from { to - from - 1 } else { to + course.size - from - 1 }
+}
+
+fn Word.position(self) -> Int {
+  claim 0 <= result < course.size and course[result] == self
+
+  course.find(self) else panic("the course has every word")
+}
+
 pub const scored_words: List<Word> = course.filter(word => word.is_scored())
 
 expect Set.of(course.map(word => word.text())).size == course.size

@@ -1,0 +1,16 @@
+// No word that's owed a scene is kept waiting by others, however the worker does in theirs.
+part of learner
+
+// Each scene that isn't the word's own shortens its wait, which is under 29 and never below zero. A
+// word that's owed its hint always moves up. Another does unless it's resting, or one is owed that.
+pub proof fn an_owed_word_gets_its_turn(worker: Learner, seed: Int, word: Word) {
+  spec last = worker.round.exercise.focus
+  spec next = worker.after(:next(seed)).round.exercise.focus
+  spec is_any_hinted = any other: Word { worker.progress.record(other).review?.shows_hint == true }
+
+  require worker.round.is_done
+  require worker.progress.record(word).review is some(review)
+    and (review.shows_hint or (word != last and not is_any_hinted))
+
+  claim next == word or 0 <= word.wait_after(next) < word.wait_after(last) < 29
+}
