@@ -121,15 +121,22 @@ pub fn Progress.next_focus(self, last: Word?) -> Word {
     if @record(word).review?.shows_hint == true { @record(result).review?.shows_hint == true }
   }
 
+  // Among words that are owed the same kind of scene, none is passed over.
+  claim every word: Word {
+    if @record(word).review is some(review)
+        and review.shows_hint == @record(result).review?.shows_hint
+        and (review.shows_hint or word != last) {
+      result.wait_after(last) <= word.wait_after(last)
+    }
+  }
+
   // The course is in an order that lets each new word be asked about when its turn comes.
   claim if @is_teachable() { @can_ask_about(result) }
 
   owed = @words_owed_a_scene()
-  if owed.first_where(word => @record(word).review?.shows_hint else false) is some(word) {
-    return word
-  }
-
-  if owed.first_where(word => word != last) is some(word) { return word }
+  hinted = owed.filter(word => @record(word).review?.shows_hint == true)
+  if next_in_turn(hinted, last) is some(word) { return word }
+  if next_in_turn(owed.filter(word => word != last), last) is some(word) { return word }
   if @is_ready_for_more() and course.find_where(word => not @has_met(word)) is some(position) {
     return course[position]
   }
@@ -137,6 +144,9 @@ pub fn Progress.next_focus(self, last: Word?) -> Word {
   rested = scored_words.filter(word => @has_met(word) and word != last)
   rested.min_by(word => (@record(word).streak, @record(word).credits)) else course[0]
 }
+
+// Owed words take turns, since one may stay owed for as long as another in its scenes is wrong.
+fn next_in_turn(words: [Word], last: Word?) -> Word? { words.min_by(word => word.wait_after(last)) }
 
 fn Progress.words_owed_a_scene(self) -> List<Word> {
   claim every word: Word { result.has(word) == (@record(word).review is not none) }
