@@ -33,6 +33,16 @@ test "two taps move a piece, and so do the keys" {
   expect on_mat(tab) == "long pipe, short pipe"
 }
 
+test "two taps move a piece after Clear, though one in the yard had been picked up" {
+  tab = start()
+  carry(tab, "long pipe", "on the mat")
+  tab.click(css(".patch .piece"))
+  tab.click("Clear")
+  tab.click("Store: short pipe")
+  tab.click("on the mat")
+  expect on_mat(tab) == "short pipe"
+}
+
 test "a touch that the browser cancels leaves the piece in the store" {
   tab = start()
   tab.finger_down("Store: long pipe", 40.0, 40.0)
