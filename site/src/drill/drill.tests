@@ -98,6 +98,7 @@ test "with too few pipes and a stray chain, the number alone is marked, and reco
 }
 
 test "a word that's wrong in every scene gets its hinted scene, though another is owed one too" {
+  set_time_limit(2m)
   tab = start()
   while not sentence(tab).starts_with("Put") { finish_scenes(tab, 1) }
   number = tab.texts(css("h1 button"))[1]

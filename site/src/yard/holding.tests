@@ -26,6 +26,14 @@ fn open_yard() -> BrowserTab {
   tab
 }
 
+test "a piece that's held is let go when the scene is finished" with test_tabs, Voice = Silence {} {
+  tab = open_yard()
+  tab.press_in("Store: short pipe", "enter")
+  expect tab.count(css(".held")) == 1
+  tab.click("Check")
+  expect tab.is_visible("Good job!") and tab.count(css(".held")) == 0
+}
+
 test "a piece is held just when one is shown lifted, and with none the keys move a piece" (
   first: Control,
   presses: Presses,

@@ -22,6 +22,13 @@ pub view Yard(round: Round, is_tall: Bool, suggestion: Move?, on.move: Move) {
   live held = @grasp.held()
   live aim = if @grasp.dragged_to is some(point) { @plan.target_at(point) } else { none }
 
+  // Clear, or a move in another tab, can take away the piece that's held.
+  task let_go_when_the_yard_changes {
+    restart on round.arrangement, round.is_done
+
+    @grasp.let_go()
+  }
+
   fn point_of(event: PointerEvent) -> Point {
     @plan.point_at(Point { x: event.x, y: event.y }, event.width, event.height)
   }
