@@ -61,6 +61,18 @@ test "a spreadsheet carries the hints to another device" {
   expect phone.is_visible("Read 174 hints.") and phone.value("bag") == "شوال"
 }
 
+test "opening an older spreadsheet doesn't undo a correction unasked" {
+  tab = open_tab("/")
+  open_editor(tab)
+  tab.click("Save as a spreadsheet")
+  tab.type("bag", "شوال")
+  open_sheet(tab, tab.downloads()[0].body)
+  tab.press("escape")
+  tab.reload()
+  open_editor(tab)
+  expect tab.value("bag") == "شوال"
+}
+
 test "a file that can't be used, wholly or in part, is explained" {
   tab = open_tab("/")
   open_editor(tab)
