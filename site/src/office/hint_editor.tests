@@ -73,6 +73,50 @@ test "opening an older spreadsheet doesn't undo a correction unasked" {
   expect tab.value("bag") == "شوال"
 }
 
+table Cell | text: Str {
+  empty    | ""
+  blank    | " "
+  plain    | "sako"
+  padded   | " sako "
+  other    | "supot"
+  garbled  | "????"
+}
+
+table Heading | text: Str {
+  tagalog     | "Tagalog"
+  shouted     | " TAGALOG"
+  swahili     | "Swahili"
+}
+
+type Columns = List<(Heading, Cell)> where 1 <= it.size <= 3
+
+test "a spreadsheet changes a hint that's here only if the office agrees, and asks nothing else" (
+  typed: Cell,
+  columns: Columns,
+  agrees: Bool,
+) {
+  tab = open_tab("/")
+  open_editor(tab)
+  tab.type("Language", "Tagalog")
+  tab.type("bag", typed.text)
+  headings = columns.map(column => column.0.text).join(",")
+  cells = columns.map(column => column.1.text).join(",")
+  open_sheet(tab, "word,{headings}\nbag,{cells}\n".bytes)
+
+  here = typed.text.trim()
+  offered = columns.last_where(it => it.0 != :swahili and not it.1.text.is_blank())?.1.text.trim()
+  is_at_risk = not here.is_empty() and offered is not none and offered != here
+  expect tab.is_visible("Replace") == is_at_risk
+  if is_at_risk {
+    tab.click(if agrees { "Replace" } else { "Cancel" })
+  }
+
+  is_read = agrees or not is_at_risk
+  expect tab.value("bag").trim() == if is_read { offered else here } else { here }
+  expect tab.texts(css("option")).has("Swahili")
+    == (is_read and columns.any(it => it.0 == :swahili and not it.1.text.is_blank()))
+}
+
 test "a file that can't be used, wholly or in part, is explained" {
   tab = open_tab("/")
   open_editor(tab)
