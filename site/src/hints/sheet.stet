@@ -2,7 +2,7 @@
 // they reach a translator, or another device.
 import csv
 import unicode
-import ../rules/words { course }
+import ../rules/words { Word, course }
 import ./phrasebook { Phrasebook }
 
 // Without this mark at its start, Excel garbles every script but Latin.
@@ -48,6 +48,25 @@ pub fn merge(edit book: Phrasebook, text: Str) -> Merged {
   }
 
   merged
+}
+
+pub data Replacement { language: Text, word: Word, before: Text, after: Text }
+
+// The book's hints that would be lost if the sheet were merged into it.
+pub fn replacements(book: Phrasebook, text: Str) -> List<Replacement> {
+  var merged = copy book
+  _ = merge(edit merged, text)
+
+  var found = List<Replacement>()
+  for language in book.languages() {
+    for word in course {
+      before = book.hint(language, word) else continue
+      after = merged.hint(language, word) else panic("a sheet erases no hint")
+      if after != before { found.push(Replacement { language, word, before, after }) }
+    }
+  }
+
+  found
 }
 
 const starter_sheet: Str = embed "starter.csv"

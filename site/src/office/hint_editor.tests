@@ -58,6 +58,9 @@ test "a spreadsheet carries the hints to another device" {
   open_editor(phone)
   expect phone.value("bag") == "كيس"
   open_sheet(phone, tab.downloads()[0].body)
+  expect phone.is_visible("Replace 1 hint?")
+  expect phone.has_text(css("dialog"), "“bag” in Arabic is “كيس” here, and “شوال” in the sheet.")
+  phone.click("Replace")
   expect phone.is_visible("Read 174 hints.") and phone.value("bag") == "شوال"
 }
 

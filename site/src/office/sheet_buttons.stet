@@ -2,9 +2,10 @@
 import browser
 import icons { Icon }
 import uploads
+import widgets/dialog
 import widgets/toasts
 import ../crew
-import ../hints/sheet { Merged }
+import ../hints/sheet { Merged, Replacement }
 
 pub view SheetButtons() {
   <div class="row end">
@@ -27,7 +28,10 @@ action open_sheet(file: File) {
   text = await Files.read_text(file)
     else return toasts.show("That file can't be read. Save it as “CSV UTF-8”.", kind: :error)
 
-  merged = crew.merge_sheet(text) catch _ {
+  merged = {
+    if not await may_replace(sheet.replacements(crew.hints, text)) { return }
+    crew.merge_sheet(text)
+  } catch _ {
     return toasts.show(
       "That isn't a sheet of hints. Save one from here to see how it's laid out.",
       kind: :error,
@@ -37,6 +41,17 @@ action open_sheet(file: File) {
   toasts.show(
     summary(merged),
     kind: if merged.unknown_words.is_empty() { :success } else { :warning },
+  )
+}
+
+// A sheet has every language, so it may have older hints than the ones here.
+fn may_replace(replacements: List<Replacement>) -> Bool {
+  Replacement { language, word, before, after } = replacements.first() else return true
+  await dialog.confirm(
+    "Replace {replacements.size.with_noun("hint", "hints")}?",
+    detail: "For example, “{word.text()}” in {language} is “{before}” here, and “{after}” in the sheet.",
+    accept: "Replace",
+    is_destructive: true,
   )
 }
 
