@@ -24,3 +24,26 @@ test "the office is told when its hints can't be read" {
   expect tab.value("bag") == "كيس"
   expect tab.has_text(css(".alert"), "The saved hints couldn't be read")
 }
+
+test "damage to anything that people have saved is reported, on either of the office's desks" {
+  tab = office_with_saved_work()
+  is_worker = each(false, true)
+  found = if is_worker {
+    tab.stored_file("workers/jomar")?.text()
+  } else {
+    tab.stored(:local, "hints")
+  }
+
+  saved = found else panic("it has been saved")
+  damaged: Text =
+    each(saved.first_bytes(saved.size / 2), saved + "}", saved.replace(":\{", ":["), "[]", "")
+  if is_worker {
+    tab.store_file("workers/jomar", damaged.bytes)
+  } else {
+    tab.store(:local, "hints", damaged)
+  }
+
+  tab.reload()
+  tab.click(role(:tab, each("Workers", "Hints")))
+  expect tab.count(css(".alert"), showing: "couldn't be read") == 1
+}
