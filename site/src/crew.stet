@@ -18,6 +18,7 @@ pub live is_loading = @saved_workers.is_loading
 pub live workers = @saved_workers.all.values().sorted_by(worker => unicode.name_key(worker.name))
 pub live unreadable_count = @saved_workers.unreadable.size
 pub live hints = @saved_hints.value
+pub live are_hints_unreadable = @saved_hints.is_unreadable
 
 pub fn find(id: Str) -> Worker? { @saved_workers.all.get(id) }
 

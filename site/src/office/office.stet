@@ -2,6 +2,7 @@
 import widgets/dialog
 import widgets/tabs
 import widgets/toasts
+import ../crew
 import ./hint_editor { HintEditor }
 import ./roster { Roster }
 
@@ -18,6 +19,7 @@ pub view Office() {
       <h1>"Labor office"</h1>
       <p>"Everything here is kept in this browser, on this device."</p>
     </hgroup>
+    <Damage/>
     <tabs.Tabs
       id="desks"
       aria-label="Office"
@@ -36,4 +38,19 @@ pub view Office() {
     <toasts.ToastList/>
     <dialog.ConfirmDialog/>
   </main>
+}
+
+view Damage() {
+  if crew.unreadable_count > 0 {
+    <p class="alert warning">
+      "{crew.unreadable_count.with_noun("saved record", "saved records")} couldn't be read, so "
+      "someone may be missing from the list of workers."
+    </p>
+  }
+  if crew.are_hints_unreadable {
+    <p class="alert warning">
+      "The saved hints couldn't be read, so workers see the ones that came with the page. "
+      "If you have yours in a spreadsheet, open it under Hints."
+    </p>
+  }
 }

@@ -44,12 +44,6 @@ pub view Roster() {
     is_loading: crew.is_loading,
   )
 
-  if crew.unreadable_count > 0 {
-    <p class="alert warning">
-      "{crew.unreadable_count.with_noun("saved record", "saved records")} couldn't be read, so "
-      "someone may be missing from this list."
-    </p>
-  }
   <DataTable
     table={@table}
     label="Workers"
