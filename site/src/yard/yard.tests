@@ -4,6 +4,7 @@ import ../rules/instruction { Instruction }
 import ../rules/learner
 import ../rules/samples { long_pipe, short_pipe, small_bucket }
 import ../rules/scene { Piece, Scene }
+import ../rules/words { Thing }
 
 with test_tabs
 
@@ -57,11 +58,12 @@ test "what's drawn behind the mixer counts as behind it, on a desk or a phone" {
 }
 
 test "a long or big piece is drawn much wider than a short or small one" {
-  tab = start()
-  finish_scenes(tab, 1)
-  for (greater, lesser) in [("long pipe", "short pipe"), ("big bucket", "small bucket")] {
-    expect drawn_width(tab, greater) > 1.5 * drawn_width(tab, lesser)
-  }
+  thing = Thing.all[each(0..Thing.all.size)]
+  stock: List<Piece> = [Piece { thing, scale: :lesser }, Piece { thing, scale: :greater }]
+  tab = resume(learner.facing(Instruction { thing }, Scene { stock, landmarks: [] }))
+  (greater, lesser) = if thing.shape == :slender { ("long", "short") } else { ("big", "small") }
+  expect drawn_width(tab, "{greater} {thing.name}")
+    > 1.5 * drawn_width(tab, "{lesser} {thing.name}")
 }
 
 fn drawn_width(tab: BrowserTab, piece: Str) -> F64 {

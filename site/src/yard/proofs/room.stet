@@ -12,6 +12,23 @@ pub proof fn each_patch_has_room(layout: Layout, spot: Spot, other: Spot) {
   claim spot == other or area.is_apart_from(layout.area(other), 2.0)
 }
 
+// A patch is where its word says, so that what looks right to a worker is what's accepted.
+pub proof fn each_patch_is_where_its_word_says(layout: Layout, landmark: Landmark, patch: Patch) {
+  require layout.scene.fits_the_yard() and layout.scene.has_spot(:by(landmark, patch))
+
+  spec area = layout.area(:by(landmark, patch))
+  spec body = landmark_body.moved_by(layout.bay(landmark))
+  spec (left, right) = (body.x, body.x + body.width)
+  spec (top, middle, foot) = (body.y, body.center().y, body.y + body.height)
+  claim match patch.relation {
+    :behind => area.is_within(left - 20.0, right + 20.0, top - 80.0, top)
+    :in_front_of => area.is_within(left - 20.0, right + 20.0, foot, foot + 80.0)
+    :next_to => area.is_within(left - 140.0, left, top, foot) or area.is_within(right, right + 140.0, top, foot)
+    :on => area.is_within(left, right, top, middle)
+    :under => area.is_within(left, right, middle, foot)
+  }
+}
+
 // The shelves touch each other and the drawing's edges, so this allows a hundredth for rounding.
 pub proof fn each_pile_has_room(layout: Layout, index: Size, other: Size) {
   require layout.scene.fits_the_yard()
