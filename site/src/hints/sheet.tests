@@ -23,6 +23,15 @@ test "a sheet adds to the hints, and erases none" {
   expect book.hint("Swahili", :thing(:pipe)) == "bomba" and book.languages().size == 7
 }
 
+test "a sheet as Excel saves it says which hints it would replace" {
+  text = "\u{feff}word;Urdu;Tagalog\r\npipe;پائپ;\"tubo; bakal\"\r\nthe;;'-ng\r\nbag;????\r\n;;\r\n"
+  expect replacements(starter(), text) == [
+    Replacement { language: "Tagalog", word: :thing(:pipe), before: "tubo", after: "tubo; bakal" },
+    Replacement { language: "Tagalog", word: :the, before: "ang", after: "-ng" },
+    Replacement { language: "Urdu", word: :thing(:bag), before: "بوری", after: "????" },
+  ]
+}
+
 test "some other file is refused, and changes nothing" {
   var book = starter()
   text = each("", "name,wage\npipe,9\n", "word\npipe\n", "word,Urdu\npipe,\"x")
