@@ -1,5 +1,6 @@
-// Any move can be made in each of three ways. The page doesn't call these functions. Each gives a
-// hand the events of one gesture, in the order that a browser sends them, and returns its moves.
+// A piece can be moved in each of three ways, though the page gives the keys only a patch's last
+// piece. The page doesn't call these functions. Each gives a hand the events of one gesture, in the
+// order that a browser sends them, and returns its moves.
 part of hand
 
 // `under` is any piece that's already at the place where the move ends.

@@ -23,7 +23,8 @@ pub proof fn each_patch_is_where_its_word_says(layout: Layout, landmark: Landmar
   claim match patch.relation {
     :behind => area.is_within(left - 20.0, right + 20.0, top - 80.0, top)
     :in_front_of => area.is_within(left - 20.0, right + 20.0, foot, foot + 80.0)
-    :next_to => area.is_within(left - 140.0, left, top, foot) or area.is_within(right, right + 140.0, top, foot)
+    :next_to => area.is_within(left - 140.0, left, top, foot)
+      or area.is_within(right, right + 140.0, top, foot)
     :on => area.is_within(left, right, top, middle)
     :under => area.is_within(left, right, middle, foot)
   }
