@@ -21,6 +21,10 @@ pub fn facing(instruction: Instruction, yard: Scene) -> Learner {
   Learner { progress, round: dealt, scene_number: 2 }
 }
 
+pub fn give_star(edit learner: Learner, word: Word) {
+  for _ in 0..3 { learner.progress.credit([word]) }
+}
+
 // The instruction as it's heard by someone who gets any number of its words wrong.
 fn misheard(round: Round, edit rng: Rng) -> Instruction {
   var heard = round.instruction()

@@ -1,0 +1,91 @@
+// What a worker and the office are shown when a right answer has more right pieces somewhere else.
+import test_tabs { BrowserTab, css }
+import ./drill/voice { Voice }
+import ./pages { Silence, carry, go_to_office, resume }
+import ./rules/learner
+import ./rules/samples { busy_yard, two_short_pipes }
+
+with test_tabs, Voice = Silence {}
+
+// "Put two short pipes behind the mixer", for a worker whose only star is for "behind".
+fn open_scene() -> BrowserTab {
+  var worker = learner.facing(two_short_pipes, busy_yard)
+  learner.give_star(edit worker, :relation(:behind))
+  tab = resume(worker)
+  expect tab.texts(css(".score")) == ["★ 1 / 27"]
+  tab
+}
+
+fn answer_right(tab: BrowserTab) {
+  for _ in 0..2 { carry(tab, "short pipe", "behind the mixer") }
+  tab.click("Check")
+  expect tab.is_visible("Next")
+}
+
+fn marked(tab: BrowserTab) -> List<Text> { tab.texts(css("h1 .missed")) }
+
+fn earned(tab: BrowserTab) -> List<Text> { tab.texts(css("h1 .earned")) }
+
+// What the strip under the yard says, without its hints.
+fn strip(tab: BrowserTab) -> Text { tab.texts(css(".coach small, .coach strong")).join(" ") }
+
+fn hardest_words(tab: BrowserTab) -> List<Text> {
+  go_to_office(tab)
+  tab.texts(css("ol li"))
+}
+
+test "a hedge on another side earns its credit, but the place is corrected and recorded" {
+  tab = open_scene()
+  carry(tab, "short pipe", "in front of the mixer")
+  answer_right(tab)
+  for _ in 0..2 {
+    expect strip(tab) == "✓ I said behind ✗ Not in front of"
+    expect marked(tab) == ["behind"] and earned(tab) == ["short", "pipes", "mixer"]
+    expect tab.texts(css(".score")) == ["★ 0 / 27"]
+    tab.reload()
+  }
+
+  tab.click("Next")
+  expect strip(tab) == "Remember behind"
+  expect hardest_words(tab) == ["behind 1 worker, 1 mistake"]
+}
+
+test "a hedge behind the other landmark marks the landmark alone" {
+  tab = open_scene()
+  carry(tab, "short pipe", "behind the truck")
+  answer_right(tab)
+  expect strip(tab) == "✓ I said mixer ✗ Not truck"
+  expect marked(tab) == ["mixer"] and earned(tab) == ["short", "pipes", "behind"]
+  expect hardest_words(tab) == ["mixer 1 worker, 1 mistake"]
+}
+
+test "a hedge in front of the other landmark is a mistake for each of the two words" {
+  tab = open_scene()
+  carry(tab, "short pipe", "in front of the truck")
+  answer_right(tab)
+  expect marked(tab) == ["behind", "mixer"] and earned(tab) == ["short", "pipes"]
+  expect strip(tab) == "✓ I said behind ✗ Not in front of"
+  tab.click(css("h1 button", text: "mixer"))
+  expect strip(tab) == "✓ I said mixer ✗ Not truck"
+  expect hardest_words(tab) == ["mixer 1 worker, 1 mistake", "behind 1 worker, 1 mistake"]
+}
+
+test "a stray of the wrong size is no hedge" {
+  tab = open_scene()
+  carry(tab, "long pipe", "in front of the mixer")
+  answer_right(tab)
+  expect strip(tab) == "Good job!"
+  expect marked(tab).is_empty() and earned(tab) == ["pipes", "mixer"]
+  expect hardest_words(tab).is_empty()
+}
+
+test "pieces that are left over from a refusal are no hedge" {
+  tab = open_scene()
+  for _ in 0..2 { carry(tab, "short pipe", "in front of the mixer") }
+  tab.click("Check")
+  expect not tab.is_visible("Next")
+  answer_right(tab)
+  expect strip(tab) == "Good job!"
+  expect marked(tab).is_empty() and earned(tab).is_empty()
+  expect hardest_words(tab) == ["behind 1 worker, 1 mistake"]
+}
