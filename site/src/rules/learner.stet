@@ -3,9 +3,11 @@ import json { Json }
 import ./judge
 import ./progress { Progress, Review }
 import ./round { Move, Round }
+import ./scene { Placed, Spot }
 import ./words { Word, course }
 
 part proofs/credit
+part proofs/hedges
 part proofs/turns
 
 pub type Learner {
