@@ -1,9 +1,11 @@
 // What a worker and the office are shown when a right answer has more right pieces somewhere else.
+import json
 import test_tabs { BrowserTab, css }
 import ./drill/voice { Voice }
 import ./pages { Silence, carry, go_to_office, resume }
-import ./rules/learner
-import ./rules/samples { busy_yard, two_short_pipes }
+import ./rules/learner { Learner }
+import ./rules/round { Move }
+import ./rules/samples { before_mixer, behind_mixer, busy_yard, short_pipe, two_short_pipes }
 
 with test_tabs, Voice = Silence {}
 
@@ -29,6 +31,9 @@ fn earned(tab: BrowserTab) -> List<Text> { tab.texts(css("h1 .earned")) }
 // What the strip under the yard says, without its hints.
 fn strip(tab: BrowserTab) -> Text { tab.texts(css(".coach small, .coach strong")).join(" ") }
 
+// He tilts his head.
+fn is_foreman_puzzled(tab: BrowserTab) -> Bool { tab.count(css(".foreman [transform]")) > 0 }
+
 fn hardest_words(tab: BrowserTab) -> List<Text> {
   go_to_office(tab)
   tab.texts(css("ol li"))
@@ -41,7 +46,7 @@ test "a hedge on another side earns its credit, but the place is corrected and r
   for _ in 0..2 {
     expect strip(tab) == "✓ I said behind ✗ Not in front of"
     expect marked(tab) == ["behind"] and earned(tab) == ["short", "pipes", "mixer"]
-    expect tab.texts(css(".score")) == ["★ 0 / 27"]
+    expect tab.texts(css(".score")) == ["★ 0 / 27"] and is_foreman_puzzled(tab)
     tab.reload()
   }
 
@@ -74,7 +79,7 @@ test "a stray of the wrong size is no hedge" {
   tab = open_scene()
   carry(tab, "long pipe", "in front of the mixer")
   answer_right(tab)
-  expect strip(tab) == "Good job!"
+  expect strip(tab) == "Good job!" and not is_foreman_puzzled(tab)
   expect marked(tab).is_empty() and earned(tab) == ["pipes", "mixer"]
   expect hardest_words(tab).is_empty()
 }
@@ -88,4 +93,17 @@ test "pieces that are left over from a refusal are no hedge" {
   expect strip(tab) == "Good job!"
   expect marked(tab).is_empty() and earned(tab).is_empty()
   expect hardest_words(tab) == ["behind 1 worker, 1 mistake"]
+}
+
+test "a hedge that was saved with no word marked opens as it was" {
+  var worker = learner.facing(two_short_pipes, busy_yard)
+  for spot in [behind_mixer, behind_mixer, before_mixer] {
+    worker.apply(:move(Move { piece: short_pipe, from: none, to: spot }))
+  }
+
+  saved = json.encode(worker).replace(`"is_done":false`, `"is_done":true`)
+  tab = resume(json.decode<Learner>(saved))
+  expect strip(tab) == "Good job!" and marked(tab).is_empty()
+  tab.click("Next")
+  expect hardest_words(tab).is_empty()
 }

@@ -18,8 +18,8 @@ fn advice_for(round: Round, looked_up: Word?) -> Advice {
     return :meaning(word, "Meaning")
   }
 
-  if round.is_done { return :praise }
   if round.mistakes.first() is some(mistake) { return :correction(mistake) }
+  if round.is_done { return :praise }
   match round.purpose {
     :new_word => :meaning(round.exercise.focus, "New word")
     :hinted_review => :meaning(round.exercise.focus, "Remember")

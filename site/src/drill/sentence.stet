@@ -45,5 +45,5 @@ pub view Sentence(round: Round, on.look_up: Word) {
 }
 
 fn mood_in(round: Round) -> Mood {
-  if round.is_done { :pleased } else if round.mistakes.is_empty() { :talking } else { :puzzled }
+  if not round.mistakes.is_empty() { :puzzled } else if round.is_done { :pleased } else { :talking }
 }

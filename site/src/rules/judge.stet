@@ -154,6 +154,27 @@ pub fn mistakes(instruction: Instruction, arrangement: [Placed]) -> List<Mistake
   found
 }
 
+// The words that an accepted answer leaves in doubt, by having right pieces somewhere else too.
+pub fn hedges(instruction: Instruction, arrangement: [Placed]) -> List<Mistake> {
+  // A word is named once if a right piece goes against it, so it's a place word or a landmark.
+  claim every word: Word {
+    result.count(mistake => mistake.word == word) == Int(
+      instruction.has(word)
+        and arrangement.any(placed => placed.piece.fits(instruction) and not agrees(placed, word))
+    )
+  }
+
+  claim every mistake in result {
+    instruction.has(mistake.word)
+      and mistake.word is :relation(_) | :landmark(_)
+      and not bears_out(arrangement, mistake.word)
+      and mistake.is_plausible()
+  }
+
+  right = arrangement.filter(placed => placed.piece.fits(instruction))
+  misreadings(Instruction { ..instruction, number: none }, right)
+}
+
 fn misreadings(instruction: Instruction, answer: [Placed]) -> List<Mistake> {
   claim every word: Word {
     result.count(mistake => mistake.word == word)

@@ -15,7 +15,7 @@ test "either side counts as next to, and so does one piece on each" {
   left = several(1, short_pipe, :by(:mixer, :left))
   right = several(1, short_pipe, :by(:mixer, :right))
   for arrangement in [left + left, right + right, left + right] {
-    expect accepts(next_to, arrangement)
+    expect accepts(next_to, arrangement) and hedges(next_to, arrangement).is_empty()
   }
 }
 
@@ -83,4 +83,20 @@ test "acting on any decoy gets that word blamed, and no other" {
       expect mistakes(two_short_pipes, misled) == [Mistake { word, taken_for: decoy }]
     }
   }
+}
+
+test "a hedge is taken for where its right piece lies, whatever other strays there are" {
+  stray = several(1, each(long_pipe, short_plank), :by(:truck, :top))
+  answer = stray + several(2, short_pipe, behind_mixer)
+  expect hedges(two_short_pipes, answer).is_empty()
+  expect hedges(two_short_pipes, answer + several(1, short_pipe, :by(:mixer, :left)))
+    == [Mistake { word: :relation(:behind), taken_for: :relation(:next_to) }]
+}
+
+test "with no size or side named, a pipe of either size hedges, and on the landmark alone" {
+  said = Instruction { thing: :pipe, landmark: :mixer }
+  answer = several(1, short_pipe, behind_mixer) + several(1, short_pipe, before_mixer)
+  expect hedges(said, answer).is_empty()
+  expect hedges(said, answer + several(1, long_pipe, behind_truck))
+    == [Mistake { word: :landmark(:mixer), taken_for: :landmark(:truck) }]
 }

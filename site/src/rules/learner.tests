@@ -2,14 +2,19 @@ import random { Rng }
 import ./compose { Exercise }
 import ./instruction { Instruction }
 import ./judge
-import ./scene { Scene }
+import ./scene { Scene, Spot, spot_for }
 import ./words { has_room, Landmark, scored_words }
 
-pub fn answer(edit learner: Learner, instruction: Instruction) {
+// With `hedge`, one more of the same piece goes there.
+pub fn answer(edit learner: Learner, instruction: Instruction, hedge: Spot? = none) {
   if not learner.round.scene().allows(instruction) { panic("that can't be done here") }
   learner.apply(:clear)
   for placed in judge.solution(instruction, learner.round.scene()) {
     learner.apply(:move(Move { piece: placed.piece, from: none, to: placed.spot }))
+  }
+
+  if hedge is some(spot) {
+    learner.apply(:move(Move { piece: learner.round.arrangement[0].piece, from: none, to: spot }))
   }
 
   learner.apply(:check)
@@ -65,13 +70,22 @@ test "stars and owed scenes agree with a plain tally, whatever the learner gets 
     }
 
     // The slips stop in time for every debt to be paid.
-    heard = if count < 60 and rng.chance(0.15) {
+    var heard = if count < 60 and rng.chance(0.15) {
       misheard(learner.round, edit rng)
     } else {
       instruction
     }
 
-    answer(edit learner, heard)
+    // Someone who doubts the place may do it right, and cover their other guess too.
+    guess = spot_for(heard)
+    if not guess.fits(instruction) and rng.chance(0.3) {
+      heard = Instruction { ..instruction, relation: heard.relation, landmark: heard.landmark }
+      answer(edit learner, instruction, hedge: guess)
+      expect learner.round.is_done
+    } else {
+      answer(edit learner, heard)
+    }
+
     for word in learner.round.earned { credits_since_mistake.get_or_insert(word, 0) += 1 }
     for index, word in instruction.words() {
       if heard.has(word) { continue }
@@ -79,7 +93,10 @@ test "stars and owed scenes agree with a plain tally, whatever the learner gets 
       debts[word] = Debt { decoy: heard.words()[index], needs_hint: true }
     }
 
-    if heard == instruction and edit debts.get(focus) is some(debt) { debt.needs_hint = false }
+    if learner.round.is_done and heard.has(focus) and edit debts.get(focus) is some(debt) {
+      debt.needs_hint = false
+    }
+
     if learner.round.earned.has(focus) { _ = debts.swap_remove(focus) }
 
     learned = scored_words.filter(word => (credits_since_mistake.get(word) else 0) >= 3)

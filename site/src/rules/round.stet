@@ -164,7 +164,14 @@ pub fn Round.check(edit self, edit progress: Progress) {
   }
 
   // It marks what the judge finds, and keeps a list of every word that's been marked in the round.
-  claim if not old @is_done { @mistakes == judge.mistakes(@instruction(), @arrangement) }
+  claim if not old @is_done {
+    if is_right and old @missed.is_empty() {
+      @mistakes == judge.hedges(@instruction(), @arrangement)
+    } else {
+      @mistakes == judge.mistakes(@instruction(), @arrangement)
+    }
+  }
+
   claim if not old @is_done {
     every word: Word {
       @missed.has(word) == ((old @missed).has(word) or @marks(word))
@@ -173,8 +180,8 @@ pub fn Round.check(edit self, edit progress: Progress) {
 
   claim @is_done or @arrangement.is_empty() or not @missed.is_empty()
 
-  // A refusal records each word that it's the first to mark, and changes no other word's record.
-  claim if not old @is_done and not is_right {
+  // It records each word that it's the first to mark. A refusal changes no other word's record.
+  claim if not old @is_done {
     every mistake in @mistakes {
       if (old progress).has_met(mistake.word) and not (old @missed).has(mistake.word) {
         adds_mistake((old progress).record(mistake.word), progress.record(mistake.word), mistake)
@@ -188,10 +195,10 @@ pub fn Round.check(edit self, edit progress: Progress) {
     }
   }
 
-  // A right answer adds to a word's streak what it adds to its credits, and counts no mistake.
+  // Any other word has no mistake counted, and its streak gains what its credits do.
   claim every word: Word {
     (before, after) = ((old progress).record(word), progress.record(word))
-    if is_right {
+    if old @is_done or not @marks(word) or (old @missed).has(word) {
       after.misses == before.misses
         and after.streak == before.streak + after.credits - before.credits
     }
@@ -200,15 +207,21 @@ pub fn Round.check(edit self, edit progress: Progress) {
   claim if (old progress).is_teachable() { progress.is_teachable() }
 
   if @is_done { return }
-  @mistakes = judge.mistakes(@instruction(), @arrangement)
-  if judge.accepts(@instruction(), @arrangement) {
-    @finish(edit progress)
-  } else {
-    @note_mistakes(edit progress)
+  is_accepted = judge.accepts(@instruction(), @arrangement)
 
-    // The first word that's marked shows that the list isn't empty.
-    prove @arrangement.is_empty() or @missed.has(@mistakes[0].word)
+  // Only a first answer can be a hedge, since a later one may have pieces left over.
+  @mistakes = if is_accepted and @missed.is_empty() {
+    judge.hedges(@instruction(), @arrangement)
+  } else {
+    judge.mistakes(@instruction(), @arrangement)
   }
+
+  // The credit comes first, as none can be earned once a mistake has been noted.
+  if is_accepted { @finish(edit progress) }
+  @note_mistakes(edit progress)
+
+  // The first word that's marked shows that the list isn't empty.
+  prove @mistakes.is_empty() or @missed.has(@mistakes[0].word)
 }
 
 // Whether the latest check found this word wrong.
