@@ -1,9 +1,12 @@
 import test_tabs { BrowserTab, css }
+import ./voice { Voice }
 import ../pages {
-  Order, carry, carry_out, finish_scenes, on_mat, read_order, resume, sentence, start,
+  Order, Silence, carry, carry_out, finish_scenes, on_mat, read_order, resume, sentence, start,
 }
+import ../rules/instruction { Instruction }
+import ../rules/judge { Mistake }
 import ../rules/learner
-import ../rules/samples { long_pipe, short_pipe, two_short_pipes }
+import ../rules/samples { busy_yard, long_pipe, short_pipe, two_short_pipes }
 import ../rules/scene { Piece, Scene }
 
 with test_tabs
@@ -114,6 +117,49 @@ test "a word that's wrong in every scene gets its hinted scene, though another i
   }
 
   expect hinted == [number, "behind", number, "behind"]
+}
+
+// "One pipe behind the mixer", with "Remember: one". "Behind" is owed its hint too.
+fn remember_one() -> BrowserTab {
+  said = Instruction { ..two_short_pipes, says_put: false, number: :one, size: none }
+  owed: List<Mistake> = [
+    Mistake { word: :number(:one), taken_for: :number(:two) },
+    Mistake { word: :relation(:behind), taken_for: :relation(:in_front_of) },
+  ]
+
+  tab = resume(learner.reminded(said, busy_yard, owed))
+  expect sentence(tab) == "One pipe behind the mixer" and word_card(tab) == "Remember one"
+  tab
+}
+
+fn word_card(tab: BrowserTab) -> Text {
+  tab.texts(css(".word-card small, .word-card strong")).join(" ")
+}
+
+// Mends the answer, and returns the word card that the next scene starts with.
+fn next_reminder(tab: BrowserTab) -> Text {
+  if tab.is_enabled("Clear") { tab.click("Clear") }
+  finish_scenes(tab, 1)
+  word_card(tab)
+}
+
+test "a word that's right in its hinted scene loses the hint, though another word is wrong"
+    with Voice = Silence {} {
+  tab = remember_one()
+  for _ in 0..3 {
+    order = read_order(tab)
+    carry_out(tab, Order { ..order, place: order.place.replace("behind", "in front of") })
+    expect next_reminder(tab) == "Remember behind"
+  }
+
+  expect next_reminder(tab) == "" and sentence(tab).starts_with("One")
+}
+
+test "a word that's wrong in its hinted scene keeps the hint" with Voice = Silence {} {
+  tab = remember_one()
+  carry_out(tab, Order { ..read_order(tab), count: 2, place: "in front of the mixer" })
+  expect next_reminder(tab) == "Remember behind"
+  expect next_reminder(tab) == "Remember one"
 }
 
 test "someone who does just what each sentence says learns all 27 words, meeting one at a time" {

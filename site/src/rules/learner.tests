@@ -1,7 +1,7 @@
 import random { Rng }
 import ./compose { Exercise }
 import ./instruction { Instruction }
-import ./judge
+import ./judge { Mistake }
 import ./scene { Scene, Spot, spot_for }
 import ./words { has_room, Landmark, scored_words }
 
@@ -23,6 +23,12 @@ pub fn answer(edit learner: Learner, instruction: Instruction, hedge: Spot? = no
 // Someone who has just been dealt this scene, and has met every word.
 pub fn facing(instruction: Instruction, yard: Scene) -> Learner {
   (dealt, progress) = round.practice(Exercise(instruction, yard, :thing(instruction.thing)))
+  Learner { progress, round: dealt, scene_number: 2 }
+}
+
+// Someone who is owed a hint for each of these mistakes, and has just been dealt the first one's.
+pub fn reminded(instruction: Instruction, yard: Scene, owed: [Mistake]) -> Learner {
+  (dealt, progress) = round.hinted(Exercise(instruction, yard, owed[0].word), owed)
   Learner { progress, round: dealt, scene_number: 2 }
 }
 

@@ -8,6 +8,13 @@ pub fn practice(exercise: Exercise) -> (Round, Progress) {
   (Round { exercise, purpose: :practice }, progress)
 }
 
+// The same with its word's hint, for a learner who has made these mistakes.
+pub fn hinted(exercise: Exercise, owed: [Mistake]) -> (Round, Progress) {
+  var (_, progress) = practice(exercise)
+  for mistake in owed { progress.miss(mistake) }
+  (Round { exercise, purpose: :hinted_review, explained: [exercise.focus] }, progress)
+}
+
 // "Put two short pipes behind the mixer"
 fn start(yard: Scene) -> (Round, Progress) {
   practice(Exercise(two_short_pipes, yard, :size(:short)))
