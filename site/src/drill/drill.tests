@@ -116,7 +116,7 @@ test "a word that's wrong in every scene gets its hinted scene, though another i
     carry_out(tab, Order { ..read_order(tab), place: "in front of the mixer" })
   }
 
-  expect hinted == [number, "behind", number, "behind"]
+  expect hinted == [number, "behind", "behind", "behind"]
 }
 
 // "One pipe behind the mixer", with "Remember: one". "Behind" is owed its hint too.
@@ -152,7 +152,7 @@ test "a word that's right in its hinted scene loses the hint, though another wor
     expect next_reminder(tab) == "Remember behind"
   }
 
-  expect next_reminder(tab) == "" and sentence(tab).starts_with("One")
+  expect next_reminder(tab) == "" and sentence(tab).starts_with("Put one ")
 }
 
 test "a word that's wrong in its hinted scene keeps the hint" with Voice = Silence {} {

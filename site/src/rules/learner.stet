@@ -92,15 +92,16 @@ pub fn Learner.apply(edit self, step: Step) {
     }
   }
 
-  // Until then it keeps its decoy. Its hint stops once a scene of its own is right at the first
-  // try.
-  spec is_right = judge.accepts(old @round.instruction(), old @round.arrangement)
-  spec passes =
-    step == :check and is_right and not old @round.is_done and old @round.missed.is_empty()
+  // Until then it keeps its decoy. Its hint stops once the first answer in a scene of its own
+  // doesn't blame it.
+  spec is_first_answer = step == :check
+    and not old @round.is_done
+    and old @round.missed.is_empty()
+    and not old @round.arrangement.is_empty()
   claim every word: Word {
     (before, after) = ((old @progress).record(word), @progress.record(word))
     if after.misses == before.misses {
-      if not passes or word != old @round.exercise.focus {
+      if not is_first_answer or word != old @round.exercise.focus {
         after.review == before.review
       } else if after.credits > before.credits {
         after.review is none
@@ -131,6 +132,7 @@ pub fn Learner.apply(edit self, step: Step) {
   }
 
   // A right answer earns a credit for each word that can still earn and that no stray goes against.
+  spec is_right = judge.accepts(old @round.instruction(), old @round.arrangement)
   claim every word: Word {
     if step == :check and is_right and (old @round).can_earn(word) {
       @progress.record(word).credits

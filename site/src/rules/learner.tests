@@ -99,9 +99,7 @@ test "stars and owed scenes agree with a plain tally, whatever the learner gets 
       debts[word] = Debt { decoy: heard.words()[index], needs_hint: true }
     }
 
-    if learner.round.is_done and heard.has(focus) and edit debts.get(focus) is some(debt) {
-      debt.needs_hint = false
-    }
+    if heard.has(focus) and edit debts.get(focus) is some(debt) { debt.needs_hint = false }
 
     if learner.round.earned.has(focus) { _ = debts.swap_remove(focus) }
 

@@ -98,7 +98,7 @@ pub fn Progress.miss(edit self, mistake: Mistake) {
   }
 }
 
-// Call this when a scene that was built around `word` is done right at the first try.
+// Call this when the first answer in a scene that was built around `word` doesn't blame it.
 pub fn Progress.advance_review(edit self, word: Word, was_credited: Bool) {
   if edit @records.get(word) is some(record) {
     review = record.review else return
@@ -145,7 +145,7 @@ pub fn Progress.next_focus(self, last: Word?) -> Word {
   rested.min_by(word => (@record(word).streak, @record(word).credits)) else course[0]
 }
 
-// Owed words take turns, since one may stay owed for as long as another in its scenes is wrong.
+// Owed words take turns, so that one that's always wrong doesn't keep the others waiting.
 fn next_in_turn(words: [Word], last: Word?) -> Word? { words.min_by(word => word.wait_after(last)) }
 
 fn Progress.words_owed_a_scene(self) -> List<Word> {

@@ -180,7 +180,7 @@ pub fn Round.check(edit self, edit progress: Progress) {
 
   claim @is_done or @arrangement.is_empty() or not @missed.is_empty()
 
-  // It records each word that it's the first to mark. A refusal changes no other word's record.
+  // It records each word that it's the first to mark.
   claim if not old @is_done {
     every mistake in @mistakes {
       if (old progress).has_met(mistake.word) and not (old @missed).has(mistake.word) {
@@ -189,13 +189,21 @@ pub fn Round.check(edit self, edit progress: Progress) {
     }
   }
 
+  // A refusal changes no other word's record, except that a first one ends the scene's own hint.
+  spec is_first = not old @is_done and old @missed.is_empty() and not old @arrangement.is_empty()
   claim every word: Word {
+    (before, after) = ((old progress).record(word), progress.record(word))
     if not is_right and (not @marks(word) or (old @missed).has(word)) {
-      progress.record(word) == (old progress).record(word)
+      if is_first and word == @exercise.focus and before.review is some(review) {
+        after == Record { ..before, review: Review { ..review, shows_hint: false } }
+      } else {
+        after == before
+      }
     }
   }
 
-  // Any other word has no mistake counted, and its streak gains what its credits do.
+  // A word that isn't newly marked has no mistake counted, and its streak gains what its credits
+  // do.
   claim every word: Word {
     (before, after) = ((old progress).record(word), progress.record(word))
     if old @is_done or not @marks(word) or (old @missed).has(word) {
@@ -208,9 +216,10 @@ pub fn Round.check(edit self, edit progress: Progress) {
 
   if @is_done { return }
   is_accepted = judge.accepts(@instruction(), @arrangement)
+  is_first_answer = @missed.is_empty() and not @arrangement.is_empty()
 
   // Only a first answer can be a hedge, since a later one may have pieces left over.
-  @mistakes = if is_accepted and @missed.is_empty() {
+  @mistakes = if is_accepted and is_first_answer {
     judge.hedges(@instruction(), @arrangement)
   } else {
     judge.mistakes(@instruction(), @arrangement)
@@ -218,6 +227,10 @@ pub fn Round.check(edit self, edit progress: Progress) {
 
   // The credit comes first, as none can be earned once a mistake has been noted.
   if is_accepted { @finish(edit progress) }
+  if is_first_answer and not @marks(@exercise.focus) {
+    progress.advance_review(@exercise.focus, is_accepted and @earned.has(@exercise.focus))
+  }
+
   @note_mistakes(edit progress)
 
   // The first word that's marked shows that the list isn't empty.
@@ -243,9 +256,6 @@ fn Round.finish(edit self, edit progress: Progress) {
   @earned = @instruction().words().filter(word => @earns(word))
   @is_done = true
   progress.credit(@earned)
-  if @missed.is_empty() {
-    progress.advance_review(@exercise.focus, @earned.has(@exercise.focus))
-  }
 }
 
 // A mistake is counted, ends the word's streak, and has it owed a scene with its hint and decoy.

@@ -154,3 +154,17 @@ test "a review that shows its hint earns nothing for that word, and the next one
 
   expect progress.standing(short) == :learning
 }
+
+test "only a first answer ends a hint, and a later mistake brings it back" {
+  short = Mistake { word: :size(:short), taken_for: :size(:long) }
+  var (round, progress) = hinted(Exercise(two_short_pipes, busy_yard, short.word), [short])
+  round.check(edit progress)
+  expect progress.record(short.word).review?.shows_hint == true
+
+  for (piece, is_hint_owed) in [(short_pipe, false), (long_pipe, true), (short_pipe, true)] {
+    round.clear()
+    round.bring(2, piece, before_mixer)
+    round.check(edit progress)
+    expect progress.record(short.word).review?.shows_hint == is_hint_owed
+  }
+}
