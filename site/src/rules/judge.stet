@@ -171,6 +171,19 @@ pub fn hedges(instruction: Instruction, arrangement: [Placed]) -> List<Mistake> 
       and mistake.is_plausible()
   }
 
+  // It's taken for where one of those pieces lies. No scene has both a mat and a landmark.
+  claim every mistake in result {
+    arrangement.any(placed => {
+      placed.piece.fits(instruction)
+        and not agrees(placed, mistake.word)
+        and if mistake.taken_for is some(decoy) {
+          agrees(placed, decoy)
+        } else {
+          placed.spot == :mat
+        }
+    })
+  }
+
   right = arrangement.filter(placed => placed.piece.fits(instruction))
   misreadings(Instruction { ..instruction, number: none }, right)
 }

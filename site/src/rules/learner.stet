@@ -68,6 +68,19 @@ pub fn Learner.apply(edit self, step: Step) {
       }
   }
 
+  // A check finishes the scene if the answer is right, and marks what the judge finds.
+  spec said = old @round.instruction()
+  spec pieces = old @round.arrangement
+  spec is_right = judge.accepts(said, pieces)
+  claim if step == :check and not old @round.is_done {
+    @round.is_done == is_right
+      and if is_right and old @round.missed.is_empty() {
+        @round.mistakes == judge.hedges(said, pieces)
+      } else {
+        @round.mistakes == judge.mistakes(said, pieces)
+      }
+  }
+
   // A check counts one mistake for each word that it's the first in the scene to mark, along with
   // what the word was taken for. Nothing else counts as a mistake.
   claim every word: Word {
@@ -132,7 +145,6 @@ pub fn Learner.apply(edit self, step: Step) {
   }
 
   // A right answer earns a credit for each word that can still earn and that no stray goes against.
-  spec is_right = judge.accepts(old @round.instruction(), old @round.arrangement)
   claim every word: Word {
     if step == :check and is_right and (old @round).can_earn(word) {
       @progress.record(word).credits

@@ -82,6 +82,18 @@ pub fn Progress.meet(edit self, word: Word) {
 }
 
 pub fn Progress.credit(edit self, words: [Word]) {
+  claim every word: Word {
+    before = old @record(word)
+    gain = Int(words.has(word) and @has_met(word))
+    @has_met(word) == old @has_met(word)
+      and @record(word).credits == before.credits + gain
+      and @record(word).streak == before.streak + gain
+      and @record(word).misses == before.misses
+      and @record(word).review == before.review
+  }
+
+  claim if old @is_teachable() { @is_teachable() }
+
   for word, edit record in @records {
     if words.has(word) {
       record.credits += 1
@@ -91,6 +103,8 @@ pub fn Progress.credit(edit self, words: [Word]) {
 }
 
 pub fn Progress.miss(edit self, mistake: Mistake) {
+  claim if old @is_teachable() and mistake.is_plausible() { @is_teachable() }
+
   if edit @records.get(mistake.word) is some(record) {
     record.misses += 1
     record.streak = 0
@@ -100,6 +114,21 @@ pub fn Progress.miss(edit self, mistake: Mistake) {
 
 // Call this when the first answer in a scene that was built around `word` doesn't blame it.
 pub fn Progress.advance_review(edit self, word: Word, was_credited: Bool) {
+  claim every other: Word {
+    (before, after) = (old @record(other), @record(other))
+    @has_met(other) == old @has_met(other)
+      and if other == word and before.review is some(review) {
+        after == Record {
+          ..before,
+          review: if was_credited { none } else { Review { ..review, shows_hint: false } },
+        }
+      } else {
+        after == before
+      }
+  }
+
+  claim if old @is_teachable() { @is_teachable() }
+
   if edit @records.get(word) is some(record) {
     review = record.review else return
     record.review = if was_credited { none } else { Review { ..review, shows_hint: false } }

@@ -225,10 +225,31 @@ pub fn Round.check(edit self, edit progress: Progress) {
     judge.mistakes(@instruction(), @arrangement)
   }
 
+  prove if is_accepted {
+    every word: Word { not (@marks(word) and @earns(word)) }
+  }
+
   // The credit comes first, as none can be earned once a mistake has been noted.
   if is_accepted { @finish(edit progress) }
+  prove if is_accepted {
+    every word: Word { @earned.has(word) == (old self).earns(word) }
+  }
+
   if is_first_answer and not @marks(@exercise.focus) {
     progress.advance_review(@exercise.focus, is_accepted and @earned.has(@exercise.focus))
+  }
+
+  prove every word: Word { progress.has_met(word) == (old progress).has_met(word) }
+  prove every word: Word {
+    (before, after) = ((old progress).record(word), progress.record(word))
+    gain = Int(is_accepted and progress.has_met(word) and @earned.has(word))
+    after.credits == before.credits + gain
+      and after.streak == before.streak + gain
+      and after.misses == before.misses
+  }
+
+  prove every word: Word {
+    if @marks(word) { progress.record(word) == (old progress).record(word) }
   }
 
   @note_mistakes(edit progress)
@@ -253,6 +274,8 @@ pub fn Round.can_earn(self, word: Word) -> Bool {
 fn Round.earns(self, word: Word) -> Bool { @can_earn(word) and judge.bears_out(@arrangement, word) }
 
 fn Round.finish(edit self, edit progress: Progress) {
+  claim every word: Word { @earned.has(word) == (old self).earns(word) }
+
   @earned = @instruction().words().filter(word => @earns(word))
   @is_done = true
   progress.credit(@earned)
@@ -272,6 +295,8 @@ fn Round.note_mistakes(edit self, edit progress: Progress) {
     every other in @mistakes { one.word != other.word or one == other }
   }
 
+  proved require every mistake in @mistakes { mistake.is_plausible() }
+
   claim every mistake in @mistakes {
     if (old progress).has_met(mistake.word) and not (old @missed).has(mistake.word) {
       adds_mistake((old progress).record(mistake.word), progress.record(mistake.word), mistake)
@@ -283,14 +308,22 @@ fn Round.note_mistakes(edit self, edit progress: Progress) {
   }
 
   claim every word: Word {
-    if not @marks(word) or (old @missed).has(word) {
+    if not @marks(word) or (old @missed).has(word) or not (old progress).has_met(word) {
       progress.record(word) == (old progress).record(word)
     }
   }
 
+  claim every word: Word {
+    progress.has_met(word) == (old progress).has_met(word)
+      and progress.record(word).credits == (old progress).record(word).credits
+  }
+
+  claim if (old progress).is_teachable() { progress.is_teachable() }
+
   for at, mistake in @mistakes {
     spec noted = @mistakes[..at]
 
+    invariant if (old progress).is_teachable() { progress.is_teachable() }
     invariant every word: Word {
       @missed.has(word) == ((old @missed).has(word) or noted.any(it => it.word == word))
     }

@@ -11,6 +11,14 @@ pub proof fn no_second_guess_goes_unmarked(worker: Learner, placed: Placed) {
   require placed.piece.fits(said) and not placed.spot.fits(said)
 
   claim not worker.after(:check).round.mistakes.is_empty()
+
+  if judge.accepts(said, worker.round.arrangement) {
+    prove worker.round.scene().has_spot(placed.spot)
+    prove said.landmark is not none and placed.spot != :mat
+    prove worker.round.arrangement.filter(it => it.piece.fits(said)).has(placed)
+    if said.landmark is some(landmark) { a_hedge_is_recorded(worker, :landmark(landmark)) }
+    if said.relation is some(relation) { a_hedge_is_recorded(worker, :relation(relation)) }
+  }
 }
 
 // A right answer always finishes the scene. If it's the first, it marks just the place word and the
@@ -34,6 +42,15 @@ pub proof fn a_hedge_is_recorded(worker: Learner, word: Word) {
       and decoy != word
       and right.any(placed => word_for(placed.spot, word) == decoy)
   }
+
+  spec found = judge.hedges(said, worker.round.arrangement)
+  prove every placed in worker.round.arrangement {
+    (placed.spot == :mat) == (said.landmark is none)
+  }
+
+  prove found.count(it => it.word == word)
+    == Int(said.has(word) and right.any(placed => word_for(placed.spot, word) != word))
+  prove checked.round.marks(word) == is_hedged
 }
 
 // What would be said in place of `word` to name this spot.
