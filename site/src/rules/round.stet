@@ -202,6 +202,20 @@ pub fn Round.check(edit self, edit progress: Progress) {
     }
   }
 
+  // A right answer moves on the scene's own word, if it's the first and doesn't mark that word.
+  claim every word: Word {
+    (before, after) = ((old progress).record(word), progress.record(word))
+    if is_right and after.misses == before.misses {
+      if not is_first or word != @exercise.focus {
+        after.review == before.review
+      } else if after.credits > before.credits {
+        after.review is none
+      } else {
+        after.review == before.review.map(review => Review { ..review, shows_hint: false })
+      }
+    }
+  }
+
   // A word that isn't newly marked has no mistake counted, and its streak gains what its credits
   // do.
   claim every word: Word {
