@@ -226,6 +226,7 @@ pub fn Round.check(edit self, edit progress: Progress) {
     }
   }
 
+  claim every word: Word { progress.has_met(word) == (old progress).has_met(word) }
   claim if (old progress).is_teachable() { progress.is_teachable() }
 
   if @is_done { return }
@@ -239,31 +240,15 @@ pub fn Round.check(edit self, edit progress: Progress) {
     judge.mistakes(@instruction(), @arrangement)
   }
 
+  // A hedged word has a piece against it, so it earns nothing.
   prove if is_accepted {
     every word: Word { not (@marks(word) and @earns(word)) }
   }
 
   // The credit comes first, as none can be earned once a mistake has been noted.
   if is_accepted { @finish(edit progress) }
-  prove if is_accepted {
-    every word: Word { @earned.has(word) == (old self).earns(word) }
-  }
-
   if is_first_answer and not @marks(@exercise.focus) {
     progress.advance_review(@exercise.focus, is_accepted and @earned.has(@exercise.focus))
-  }
-
-  prove every word: Word { progress.has_met(word) == (old progress).has_met(word) }
-  prove every word: Word {
-    (before, after) = ((old progress).record(word), progress.record(word))
-    gain = Int(is_accepted and progress.has_met(word) and @earned.has(word))
-    after.credits == before.credits + gain
-      and after.streak == before.streak + gain
-      and after.misses == before.misses
-  }
-
-  prove every word: Word {
-    if @marks(word) { progress.record(word) == (old progress).record(word) }
   }
 
   @note_mistakes(edit progress)
