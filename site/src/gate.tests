@@ -13,6 +13,26 @@ test "a name that's blank or taken is refused, with a reason" {
   expect tab.texts(css("li strong")) == ["Jomar"]
 }
 
+test "an invisible name is blank, and an invisible character doesn't make a name new" {
+  tab = open_tab("/")
+  enroll(tab, "Ali", "")
+  tab.click("Change worker")
+  unseen = each("\u{200b}", "\u{200f}")
+  enroll(tab, unseen, "")
+  expect tab.is_visible("Write your name first.")
+  enroll(tab, "Ali{unseen}", "")
+  expect tab.has_text(role(:alert), "That name is here already.")
+  expect tab.texts(css("li strong")) == ["Ali"]
+}
+
+test "a name with a non-joiner in it is kept as it was typed" {
+  tab = open_tab("/")
+  enroll(tab, "علی\u{200c}رضا", "")
+  tab.reload()
+  tab.click("Change worker")
+  expect tab.attribute(css("li a"), "aria-label") == "علی\u{200c}رضا"
+}
+
 test "each worker has their own yard and their own language" {
   tab = start()
   carry(tab, "long pipe", "on the mat")
