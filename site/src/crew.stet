@@ -4,6 +4,7 @@ import page
 import storage
 import unicode
 import ./hints/sheet
+import ./names
 import ./rules/learner { Learner, Step }
 import ./rules/words { Word }
 
@@ -23,7 +24,7 @@ pub live are_hints_unreadable = @saved_hints.is_unreadable
 pub fn find(id: Str) -> Worker? { @saved_workers.all.get(id) }
 
 pub fn has_name(name: Str) -> Bool {
-  @workers.any(worker => unicode.name_key(worker.name) == unicode.name_key(name))
+  @workers.any(worker => names.are_alike(worker.name, name))
 }
 
 pub fn new_seed() -> Int { Random.below(1_000_000_000) }
@@ -33,7 +34,7 @@ pub fn enroll(name: Str, language: Str) -> Text {
   id = page.uuid()
   @saved_workers.set(id, Worker {
     id,
-    name: unicode.trim(name),
+    name: unicode.trim_where(name, it => it.is_space()),
     language,
     learner: Learner(new_seed()),
   })

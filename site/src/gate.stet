@@ -2,10 +2,10 @@
 import avatar { Avatar }
 import icons { Icon }
 import router
-import unicode
 import ./art/poster { Poster }
 import ./crew { Worker }
 import ./hints/language_select { LanguageSelect }
+import ./names
 import ./rules/words { scored_words }
 
 pub view Gate() {
@@ -44,7 +44,7 @@ view NewWorker() {
   var problem: Text? = none
 
   fn start() {
-    if unicode.trim(@name).is_empty() {
+    if names.is_blank(@name) {
       @problem = "Write your name first."
     } else if crew.has_name(@name) {
       @problem = "That name is here already. Tap it above, or add your badge number."

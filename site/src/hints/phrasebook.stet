@@ -1,6 +1,7 @@
 // The hints that the office has entered, for each word in each language.
 import json { Json }
 import unicode
+import ../names
 import ../rules/words { Word, course }
 
 // Each language's hints are kept by the English word.
@@ -14,9 +15,12 @@ pub fn Phrasebook.languages(self) -> List<Text> {
   @hints.keys().sorted_by(language => unicode.name_key(language))
 }
 
-// The language that has this name, however it's capitalized.
+// The language that has this name, or else one that looks like it. A saved book may have several
+// that look alike.
 pub fn Phrasebook.find_language(self, name: Str) -> Text? {
-  @hints.keys().first_where(language => unicode.name_key(language) == unicode.name_key(name))
+  if @hints.has(name) { return name }
+  if names.is_blank(name) { return none }
+  @hints.keys().first_where(language => names.are_alike(language, name))
 }
 
 // Adds a language unless it's already there, and returns the name that it's kept under.

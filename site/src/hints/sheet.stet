@@ -2,6 +2,7 @@
 // they reach a translator, or another device.
 import csv
 import unicode
+import ../names
 import ../rules/words { Word, course }
 import ./phrasebook { Phrasebook }
 
@@ -40,7 +41,7 @@ pub fn merge(edit book: Phrasebook, text: Str) -> Merged {
 
     for column in 1..min(header.size, row.size) {
       (name, hint) = (csv.unescape_formula(header[column]), csv.unescape_formula(row[column]))
-      if unicode.trim(name).is_empty() or unicode.trim(hint).is_empty() { continue }
+      if names.is_blank(name) or unicode.trim(hint).is_empty() { continue }
       language = book.add_language(name)
       book.set_hint(language, word, hint)
       merged.hint_count += 1

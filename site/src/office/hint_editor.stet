@@ -1,9 +1,9 @@
 // Where the office enters a hint for each word, in each of its workers' languages.
 import icons { Icon }
-import unicode
 import widgets/dialog
 import ../art/word_picture { WordPicture }
 import ../crew
+import ../names
 import ../rules/words { Word, course }
 import ./sheet_buttons { SheetButtons }
 
@@ -38,7 +38,7 @@ pub view HintEditor() {
 
 view NewLanguage(on.add: Text) {
   var name = ""
-  live is_blank = unicode.trim(@name).is_empty()
+  live is_blank = names.is_blank(@name)
 
   fn add() {
     if @is_blank { return }
