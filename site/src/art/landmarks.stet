@@ -1,5 +1,6 @@
 // Drawings of the landmarks, each placed as in its bay. The truck and the cabin face the learner,
 // so that what's in front of them from where the learner stands is also at their own front.
+// A `deck` is what things go on, and `legs` are what they go between. The tests measure both.
 import ../rules/words { Landmark }
 
 pub view LandmarkArt(landmark: Landmark) {
@@ -55,7 +56,7 @@ view Truck() {
     />
   }
   <path d="M 158 102 H 362 L 376 164 V 186 H 144 V 164 Z" fill="#1c6f8c"/>
-  <path d="M 163 112 H 357 L 369 164 H 151 Z" fill="#c9b79a"/>
+  <path class="deck" d="M 163 112 H 357 L 369 164 H 151 Z" fill="#c9b79a"/>
   <path d="M 201 113 l -7 50 M 240 113 l -2 50 M 280 113 l 2 50 M 319 113 l 7 50" stroke="#a8946f"/>
   <path
     d="M 204 162 H 316 q 10 0 12 10 l 6 28 v 28 H 186 v -28 l 6 -28 q 2 -10 12 -10 Z"
@@ -73,10 +74,12 @@ view Truck() {
 view Bench() {
   <path class="shadow" d="M 160 196 H 360 L 376 244 H 144 Z"/>
   for x in [162, 349] { <rect x={x} y="170" width="9" height="38" fill="#7c4a1e"/> }
-  for x in [143, 365] {
-    <rect x={x} y="170" width="12" height="74" fill="#a5642a"/>
-  }
-  <path d="M 158 122 H 362 L 380 168 H 140 Z" fill="#d99a52"/>
+  <g class="legs">
+    for x in [143, 365] {
+      <rect x={x} y="170" width="12" height="74" fill="#a5642a"/>
+    }
+  </g>
+  <path class="deck" d="M 158 122 H 362 L 380 168 H 140 Z" fill="#d99a52"/>
   <path d="M 153 137 H 367 M 147 152 H 373" stroke="#b97a36"/>
   <rect x="140" y="168" width="240" height="12" fill="#a5642a"/>
 }
@@ -87,10 +90,10 @@ view Scaffold() {
 
   <path class="shadow" d="M 160 196 H 360 L 376 244 H 144 Z"/>
   <Tubes d={@back}/>
-  <path d="M 160 122 H 360 L 376 168 H 144 Z" fill="#aeb9c2"/>
+  <path class="deck" d="M 160 122 H 360 L 376 168 H 144 Z" fill="#aeb9c2"/>
   <path d="M 155 137 H 365 M 150 152 H 370" stroke="#8794a0"/>
   <rect x="144" y="168" width="232" height="9" fill="#f5c518"/>
-  <Tubes d={@front}/>
+  <g class="legs"><Tubes d={@front}/></g>
   for x in [147, 373] {
     <rect x={x - 10} y="240" width="20" height="5" fill="#46525e"/>
     <rect x={x - 6} y="166" width="12" height="13" rx="2" fill="#d8402f"/>
