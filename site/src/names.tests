@@ -3,7 +3,7 @@ import json
 import test_tabs { BrowserTab, css, open_tab, role }
 import ./drill/voice { Voice }
 import ./hints/sheet
-import ./pages { Silence, enroll }
+import ./pages { Silence, enroll, open_hints }
 import ./rules/learner { Learner }
 
 // The zero-width characters, and then the direction marks.
@@ -20,12 +20,6 @@ fn disguises(name: Str, unseen: Str) -> List<Text> {
     "{unseen} {name} {unseen}",
     name.replace("l", "{unseen}l") + " {unseen}{unseen}",
   ]
-}
-
-fn open_editor() -> BrowserTab {
-  tab = open_tab("/?screen=office")
-  tab.click(role(:tab, "Hints"))
-  tab
 }
 
 test "a worker's name is judged by what shows, and kept whole" with test_tabs, Voice = Silence {} {
@@ -49,7 +43,7 @@ test "a worker's name is judged by what shows, and kept whole" with test_tabs, V
 
 test "a new language's name is judged by what shows" with test_tabs, Voice = Silence {} {
   unseen = invisibles[each(0..invisibles.size)]
-  tab = open_editor()
+  tab = open_hints()
   for blank in disguises("", unseen) {
     tab.type("New language", blank)
     expect tab.is_disabled("Add")
@@ -94,7 +88,7 @@ test "workers who were saved with names that look alike, or blank, are all kept"
 
 test "languages that were saved with names that look alike, or blank, each keep their hints"
     with test_tabs, Voice = Silence {} {
-  tab = open_editor()
+  tab = open_hints()
   saved = ["\u{200f}", "Urdu\u{200b}", "Urdu"]
   columns = List.filled_by(3, at => `"` + saved[at] + `":{"bag":"` + "{at}" + `"}`)
   tab.store(:local, "hints", `{"hints":{` + columns.join(",") + `}}`)

@@ -1,6 +1,6 @@
 // Steps that the page tests share.
 import json
-import test_tabs { BrowserTab, css, open_tab }
+import test_tabs { BrowserTab, css, open_tab, role }
 import ./drill/voice { Voice }
 import ./rules/learner { Learner }
 
@@ -30,6 +30,13 @@ pub fn resume(played: Learner) -> BrowserTab {
   tab = open_tab("/")
   tab.store_file("workers/jomar", saved.bytes)
   tab.visit("/?screen=drill&worker=jomar")
+  tab
+}
+
+// Opens the office's hint editor, which has every word's picture.
+pub fn open_hints() -> BrowserTab {
+  tab = open_tab("/?screen=office")
+  tab.click(role(:tab, "Hints"))
   tab
 }
 

@@ -74,8 +74,8 @@ view BallAndBox(relation: Relation) {
   <g class="ink">
     if relation == :behind { <Ball relation={relation}/> }
     if relation is :on | :under {
-      <path d="M 16 30 h 4 v 23 h -4 Z M 59 30 h 4 v 23 h -4 Z" fill="#8794a0"/>
-      <path d="M 13 26 l 6 -7 h 42 l 5 7 v 4 h -53 Z" fill="#cfd7dd"/>
+      <path class="legs" d="M 16 30 h 4 v 23 h -4 Z M 59 30 h 4 v 23 h -4 Z" fill="#8794a0"/>
+      <path class="deck" d="M 13 26 l 6 -7 h 42 l 5 7 v 4 h -53 Z" fill="#cfd7dd"/>
     } else {
       <path d="M 18 48 v -22 l 7 -8 h 30 v 22 l -7 8 Z" fill="#8794a0"/>
       <path d="M 18 26 l 7 -8 h 30 l -7 8 Z" fill="#e6ebee"/>
