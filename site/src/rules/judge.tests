@@ -85,11 +85,13 @@ test "acting on any decoy gets that word blamed, and no other" {
   }
 }
 
-test "a hedge is taken for where its right piece lies, whatever other strays there are" {
+test "a hedge is taken for where its first right piece lies, whatever other strays there are" {
   stray = several(1, each(long_pipe, short_plank), :by(:truck, :top))
   answer = stray + several(2, short_pipe, behind_mixer)
   expect hedges(two_short_pipes, answer).is_empty()
-  expect hedges(two_short_pipes, answer + several(1, short_pipe, :by(:mixer, :left)))
+  guesses =
+    several(1, short_pipe, :by(:mixer, :left)) + several(each(0, 2), short_pipe, before_mixer)
+  expect hedges(two_short_pipes, answer + guesses)
     == [Mistake { word: :relation(:behind), taken_for: :relation(:next_to) }]
 }
 
