@@ -23,9 +23,7 @@ pub live are_hints_unreadable = @saved_hints.is_unreadable
 
 pub fn find(id: Str) -> Worker? { @saved_workers.all.get(id) }
 
-pub fn has_name(name: Str) -> Bool {
-  @workers.any(worker => names.are_alike(worker.name, name))
-}
+pub fn has_name(name: Str) -> Bool { @workers.any(worker => names.are_alike(worker.name, name)) }
 
 pub fn new_seed() -> Int { Random.below(1_000_000_000) }
 
