@@ -9,7 +9,7 @@ test "the guide leads from any muddle to a right answer" (
 ) {
   var progress = Progress()
   for word in course[..Int(met) % course.size] { progress.meet(word) }
-  var played = round.deal(edit progress, none, seed)
+  var played = round.deal(edit progress, none, seed, true)
   for (pile, spot) in muddle {
     played.move(Move { piece: played.scene().stock[pile % 4], from: none, to: spot })
   }
@@ -23,7 +23,7 @@ test "the guide leads from any muddle to a right answer" (
 test "a right piece in a wrong place goes straight to the right one" {
   var progress = Progress()
   for word in course { progress.meet(word) }
-  var played = round.deal(edit progress, none, 1)
+  var played = round.deal(edit progress, none, 1, true)
   wanted = judge.solution(played.instruction(), played.scene())[0]
   elsewhere = played.scene().landmarks.first_where(it => it != played.instruction().landmark)
   astray = Spot.by(elsewhere else panic("there are two landmarks"), :left)

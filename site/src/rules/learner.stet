@@ -14,6 +14,7 @@ pub type Learner {
   pub readonly progress: Progress,
   pub readonly round: Round,
   pub readonly scene_number: Int = 1,
+  pub readonly is_listening: Bool = true,
 }
   claim @progress.is_teachable()
   // Each word of the instruction has a record, so no mistake or credit can go unrecorded.
@@ -23,11 +24,20 @@ pub type Learner {
 
 pub Learner is Json
 
-pub type Step = move(Move) | clear | explain(Word) | check | next(seed: Int)
+pub type Step =
+  | move(Move)
+  | clear
+  | explain(Word)
+  | open_blank(Word)
+  // The sound is muted, or the voice has failed.
+  | lose_sound
+  | set_listening(Bool)
+  | check
+  | next(seed: Int)
 
 pub fn Learner.new(seed: Int) -> Learner {
   var progress = Progress()
-  first = round.deal(edit progress, none, seed)
+  first = round.deal(edit progress, none, seed, true)
   Learner { progress, round: first }
 }
 
@@ -168,9 +178,15 @@ pub fn Learner.apply(edit self, step: Step) {
     :move(move) => @round.move(move)
     :clear => @round.clear()
     :explain(word) => @round.explain(word)
+    :open_blank(word) => @round.open_blank(word)
+    :lose_sound => @round.open_blanks()
+    :set_listening(is_on) => {
+      if not is_on { @round.open_blanks() }
+      @is_listening = is_on
+    }
     :check => @round.check(edit @progress)
     :next(seed) => if @round.is_done {
-      @round = round.deal(edit @progress, @round.exercise.focus, seed)
+      @round = round.deal(edit @progress, @round.exercise.focus, seed, @is_listening)
       @scene_number += 1
     }
   }

@@ -2,6 +2,7 @@ import random { Rng }
 import ./compose { Exercise }
 import ./instruction { Instruction }
 import ./judge { Mistake }
+import ./samples { busy_yard, two_short_pipes }
 import ./scene { Scene, Spot, spot_for }
 import ./words { has_room, Landmark, scored_words }
 
@@ -34,6 +35,15 @@ pub fn reminded(instruction: Instruction, yard: Scene, owed: [Mistake]) -> Learn
 
 pub fn give_star(edit learner: Learner, word: Word) {
   for _ in 0..3 { learner.progress.credit([word]) }
+}
+
+// "Put _ short _ _ the _", for someone who also has stars for "bucket" and "truck".
+pub fn listening() -> Learner {
+  blanks: List<Word> = [:number(:two), :thing(:pipe), :relation(:behind), :landmark(:mixer)]
+  var learner = facing(two_short_pipes, busy_yard)
+  for word in blanks + [:thing(:bucket), :landmark(:truck)] { give_star(edit learner, word) }
+  learner.round = round.with_blanks(learner.round, blanks)
+  learner
 }
 
 // The instruction as it's heard by someone who gets any number of its words wrong.
@@ -147,4 +157,46 @@ test "a saved learner reads back, unless a word in it could never be given a sce
   bucket = `[{"thing":"bucket"},{"credits":0,"misses":0,"streak":0}],`
   expect json.try_decode<Learner>(saved.replace(`"records":[`, `"records":[` + under)) is none
   expect json.try_decode<Learner>(saved.replace(`"records":[`, `"records":[` + bucket)) is not none
+}
+
+fn blanks(learner: Learner) -> List<Text> { learner.round.blanks.map(word => word.text()) }
+
+test "a tap or a look-up opens one blank, and only the look-up costs its credit" {
+  var learner = listening()
+  learner.apply(:open_blank(:relation(:behind)))
+  learner.apply(:explain(:landmark(:mixer)))
+  expect blanks(learner) == ["two", "pipe"]
+  answer(edit learner, two_short_pipes)
+  expect learner.round.earned.map(word => word.text()) == ["two", "short", "pipe", "behind"]
+}
+
+test "any first answer opens every blank, but an empty yard is no answer" {
+  var learner = listening()
+  learner.apply(:check)
+  expect blanks(learner).size == 4
+  answer(edit learner, two_short_pipes.swap_in(:thing(each(:pipe, :plank))))
+  expect blanks(learner).is_empty()
+}
+
+test "losing the sound, or turning listening off, opens every blank and costs nothing" {
+  var learner = listening()
+  learner.apply(each(:lose_sound, :set_listening(false)))
+  learner.apply(:set_listening(true))
+  expect blanks(learner).is_empty() and learner.progress == listening().progress
+  answer(edit learner, two_short_pipes)
+  expect learner.round.earned.size == 5
+}
+
+test "a starred word is dealt as a blank, unless it's hinted or listening is off" {
+  var learner = listening()
+  answer(edit learner, two_short_pipes.swap_in(:thing(:plank)))
+  answer(edit learner, two_short_pipes)
+  for word in scored_words { give_star(edit learner, word) }
+  is_listening = each(true, false)
+  learner.apply(:set_listening(is_listening))
+  learner.apply(:next(1))
+
+  expect learner.round.purpose == :hinted_review
+  others = learner.round.instruction().words().filter(it => it.is_scored() and it != :thing(:pipe))
+  expect others.size >= 3 and learner.round.blanks == if is_listening { others } else { [] }
 }

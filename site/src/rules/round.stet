@@ -21,6 +21,8 @@ pub type Round {
   pub readonly mistakes: List<Mistake> = [],
   pub readonly is_done: Bool = false,
   pub readonly earned: List<Word> = [],
+  // The words that are still left out of the written sentence, to be listened for.
+  pub readonly blanks: List<Word> = [],
 }
   claim @exercise.scene.can_hold(@arrangement)
   // A new or hinted scene shows its word from the start.
@@ -33,7 +35,7 @@ pub fn Round.instruction(self) -> Instruction { @exercise.instruction }
 pub fn Round.scene(self) -> Scene { @exercise.scene }
 
 // Starts the round that follows one about `last`. The learner then has met all of its words.
-pub fn deal(edit progress: Progress, last: Word?, seed: Int) -> Round {
+pub fn deal(edit progress: Progress, last: Word?, seed: Int, is_listening: Bool) -> Round {
   claim never panics
   claim terminates
 
@@ -78,7 +80,11 @@ pub fn deal(edit progress: Progress, last: Word?, seed: Int) -> Round {
   purpose = purpose_of(exercise.focus, progress)
   if exercise.instruction.has(exercise.focus) { progress.meet(exercise.focus) }
   explained: List<Word> = if purpose is :new_word | :hinted_review { [exercise.focus] } else { [] }
-  Round { exercise, purpose, explained }
+  blanks = exercise.instruction.words().filter(word => {
+    is_listening and progress.standing(word) == :learned and not explained.has(word)
+  })
+
+  Round { exercise, purpose, explained, blanks }
 }
 
 fn purpose_of(focus: Word, progress: Progress) -> Purpose {
@@ -141,8 +147,13 @@ pub fn Round.clear(edit self) {
 
 // Notes that the learner has looked a word up.
 pub fn Round.explain(edit self, word: Word) {
+  @open_blank(word)
   if not @is_done and not @explained.has(word) { @explained.push(word) }
 }
+
+pub fn Round.open_blank(edit self, word: Word) { @blanks.retain(other => other != word) }
+
+pub fn Round.open_blanks(edit self) { @blanks = [] }
 
 // Judges the arrangement, and writes what it shows in the learner's progress.
 pub fn Round.check(edit self, edit progress: Progress) {
@@ -251,6 +262,7 @@ pub fn Round.check(edit self, edit progress: Progress) {
     progress.advance_review(@exercise.focus, is_accepted and @earned.has(@exercise.focus))
   }
 
+  if is_first_answer { @open_blanks() }
   @note_mistakes(edit progress)
 
   // The first word that's marked shows that the list isn't empty.

@@ -15,6 +15,9 @@ pub fn hinted(exercise: Exercise, owed: [Mistake]) -> (Round, Progress) {
   (Round { exercise, purpose: :hinted_review, explained: [exercise.focus] }, progress)
 }
 
+// The same round, as if it had been dealt with these blanks.
+pub fn with_blanks(round: Round, blanks: List<Word>) -> Round { Round { ..round, blanks } }
+
 // "Put two short pipes behind the mixer"
 fn start(yard: Scene) -> (Round, Progress) {
   practice(Exercise(two_short_pipes, yard, :size(:short)))
@@ -74,7 +77,7 @@ test "a mistake counts once, and mending it finishes the round with no credit" {
   round.bring(2, short_pipe, behind_mixer)
   round.check(edit progress)
   expect round.is_done and round.mistakes.is_empty() and credits(progress).is_empty()
-  expect deal(edit progress, :size(:short), 1).purpose == :hinted_review
+  expect deal(edit progress, :size(:short), 1, true).purpose == :hinted_review
 }
 
 test "a second wrong answer records its new words, and keeps the first decoy of an old one" {
@@ -118,7 +121,7 @@ test "a learner who often errs still meets one word at a time, and learns them a
   var rng = random.new(seed), progress = Progress(), last: Word? = none
   var seen = Set<Word>()
   for count in 0..300 {
-    var round = deal(edit progress, last, rng.below(1_000_000))
+    var round = deal(edit progress, last, rng.below(1_000_000), true)
     (instruction, focus) = (round.instruction(), round.exercise.focus)
     expect instruction.has(focus)
     expect instruction.words().count(word => not seen.has(word)) == Int(round.purpose == :new_word)
@@ -146,7 +149,7 @@ test "a review that shows its hint earns nothing for that word, and the next one
   short = Word.size(:short)
   progress.miss(Mistake { word: short, taken_for: :size(:long) })
   for (purpose, credit) in [(Purpose.hinted_review, 0), (Purpose.review, 1)] {
-    var round = deal(edit progress, none, 1)
+    var round = deal(edit progress, none, 1, true)
     round.carry_out(round.instruction())
     round.check(edit progress)
     expect round.purpose == purpose and progress.record(short).credits == credit
