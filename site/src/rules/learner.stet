@@ -29,6 +29,8 @@ pub type Step =
   | clear
   | explain(Word)
   | open_blank(Word)
+  // The voice has begun the instruction.
+  | hear
   // The sound is muted, or the voice has failed.
   | lose_sound
   | set_listening(Bool)
@@ -179,6 +181,7 @@ pub fn Learner.apply(edit self, step: Step) {
     :clear => @round.clear()
     :explain(word) => @round.explain(word)
     :open_blank(word) => @round.open_blank(word)
+    :hear => @round.note_spoken()
     :lose_sound => @round.open_blanks()
     :set_listening(is_on) => {
       if not is_on { @round.open_blanks() }

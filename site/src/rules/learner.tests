@@ -37,11 +37,16 @@ pub fn give_star(edit learner: Learner, word: Word) {
   for _ in 0..3 { learner.progress.credit([word]) }
 }
 
-// "Put _ short _ _ the _", for someone who also has stars for "bucket" and "truck".
+// "Put _ short _ _ the _", for someone who also has stars for "bucket" and "truck". "Pipe" has two
+// ear credits, and the voice hasn't begun.
 pub fn listening() -> Learner {
   blanks: List<Word> = [:number(:two), :thing(:pipe), :relation(:behind), :landmark(:mixer)]
   var learner = facing(two_short_pipes, busy_yard)
   for word in blanks + [:thing(:bucket), :landmark(:truck)] { give_star(edit learner, word) }
+  for _ in 0..2 {
+    learner.progress.credit([:thing(:pipe)], by_ear: [:thing(:pipe)])
+  }
+
   learner.round = round.with_blanks(learner.round, blanks)
   learner
 }
@@ -199,4 +204,67 @@ test "a starred word is dealt as a blank, unless it's hinted or listening is off
   expect learner.round.purpose == :hinted_review
   others = learner.round.instruction().words().filter(it => it.is_scored() and it != :thing(:pipe))
   expect others.size >= 3 and learner.round.blanks == if is_listening { others } else { [] }
+}
+
+test "a blank earns an ear credit only if the voice began before the answer" {
+  var learner = listening()
+  is_in_time = each(true, false)
+  if is_in_time { learner.apply(:hear) }
+  answer(edit learner, two_short_pipes)
+  learner.apply(:hear)
+  learner.apply(:check)
+  expect learner.round.earned.size == 5
+  expect learner.round.earned_by_ear == if is_in_time { listening().round.blanks } else { [] }
+  expect learner.progress.known_by_ear_count() == Int(is_in_time)
+}
+
+test "blanks and ear credits agree with a plain tally, whatever happens in a scene" (seed: u16) {
+  set_time_limit(2m)
+  var rng = random.new(seed), learner = Learner(seed)
+  var credits = Map<Word, Int>(), ear_credits = Map<Word, Int>(), is_listening = true
+  for _ in 0..60 {
+    (said, focus) = (learner.round.instruction(), learner.round.exercise.focus)
+    var unwritten = said.words().filter(word => is_listening and (credits.get(word) else 0) >= 3)
+    if learner.round.purpose == :hinted_review { unwritten.retain(word => word != focus) }
+
+    var was_spoken = false
+    for _ in 0..rng.below(4) {
+      word = said.words()[rng.below(said.words().size)]
+      step: Step = match rng.below(16) {
+        0 => :lose_sound
+        1 => :set_listening(false)
+        2..=4 => :set_listening(true)
+        5 => :explain(word)
+        6..=7 => :open_blank(word)
+        else => :hear
+      }
+
+      learner.apply(step)
+      if step is :set_listening(is_on) { is_listening = is_on }
+      if step is :lose_sound | :set_listening(false) { unwritten = [] }
+      if step is :explain(_) | :open_blank(_) { unwritten.retain(other => other != word) }
+      if step is :hear { was_spoken = true }
+    }
+
+    expect learner.round.blanks == unwritten
+    heard = if rng.chance(0.1) { misheard(learner.round, edit rng) } else { said }
+    answer(edit learner, heard)
+    answer(edit learner, said)
+    for word in said.words() {
+      if not heard.has(word) {
+        credits[word] = 0
+        ear_credits[word] = 0
+      } else if learner.round.earned.has(word) {
+        credits.get_or_insert(word, 0) += 1
+        if was_spoken and unwritten.has(word) { ear_credits.get_or_insert(word, 0) += 1 }
+      }
+    }
+
+    for word in course {
+      expect learner.progress.record(word).ear_credits == (ear_credits.get(word) else 0)
+    }
+
+    expect learner.progress.known_by_ear_count() == ear_credits.count((_, count) => count >= 3)
+    learner.apply(:next(rng.below(1_000_000)))
+  }
 }

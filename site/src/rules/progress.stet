@@ -6,6 +6,9 @@ import ./words { Landmark, Relation, Thing, Word, course, has_room, scored_words
 // A word is learned after this many credits with no mistake between them.
 pub const streak_to_learn = 3
 
+// It's known by ear after this many ear credits with no mistake between them.
+pub const ear_credits_to_know = 3
+
 // No new word comes while this many are still being learned.
 const most_in_hand = 5
 
@@ -13,7 +16,14 @@ const most_in_hand = 5
 // its hint, and the second doesn't.
 pub data Review { taken_for: Word?, shows_hint: Bool }
 
-pub data Record { credits: Int = 0, misses: Int = 0, streak: Int = 0, review: Review? = none }
+// `streak` and `ear_credits` count from the word's last mistake.
+pub data Record {
+  credits: Int = 0,
+  misses: Int = 0,
+  streak: Int = 0,
+  ear_credits: Int = 0,
+  review: Review? = none,
+}
 
 // A word has a record once the learner has met it.
 pub type Progress { records: Map<Word, Record> = Map() }
@@ -77,11 +87,18 @@ pub fn Progress.words_that_are(self, standing: Standing) -> List<Word> {
 
 pub fn Progress.learned_count(self) -> Int { @words_that_are(:learned).size }
 
+pub fn Progress.knows_by_ear(self, word: Word) -> Bool {
+  @record(word).ear_credits >= ear_credits_to_know
+}
+
+pub fn Progress.known_by_ear_count(self) -> Int { scored_words.count(word => @knows_by_ear(word)) }
+
 pub fn Progress.meet(edit self, word: Word) {
   if not @has_met(word) { @records[word] = Record {} }
 }
 
-pub fn Progress.credit(edit self, words: [Word]) {
+// Those of the words that are in `by_ear` get an ear credit too.
+pub fn Progress.credit(edit self, words: [Word], by_ear: [Word] = []) {
   claim every word: Word {
     before = old @record(word)
     gain = Int(words.has(word) and @has_met(word))
@@ -98,6 +115,7 @@ pub fn Progress.credit(edit self, words: [Word]) {
     if words.has(word) {
       record.credits += 1
       record.streak += 1
+      if by_ear.has(word) { record.ear_credits += 1 }
     }
   }
 }
@@ -108,6 +126,7 @@ pub fn Progress.miss(edit self, mistake: Mistake) {
   if edit @records.get(mistake.word) is some(record) {
     record.misses += 1
     record.streak = 0
+    record.ear_credits = 0
     record.review = Review { taken_for: mistake.taken_for, shows_hint: true }
   }
 }

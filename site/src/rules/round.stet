@@ -23,6 +23,9 @@ pub type Round {
   pub readonly earned: List<Word> = [],
   // The words that are still left out of the written sentence, to be listened for.
   pub readonly blanks: List<Word> = [],
+  // Whether the voice has begun the instruction.
+  pub readonly is_spoken: Bool = false,
+  pub readonly earned_by_ear: List<Word> = [],
 }
   claim @exercise.scene.can_hold(@arrangement)
   // A new or hinted scene shows its word from the start.
@@ -154,6 +157,8 @@ pub fn Round.explain(edit self, word: Word) {
 pub fn Round.open_blank(edit self, word: Word) { @blanks.retain(other => other != word) }
 
 pub fn Round.open_blanks(edit self) { @blanks = [] }
+
+pub fn Round.note_spoken(edit self) { @is_spoken = true }
 
 // Judges the arrangement, and writes what it shows in the learner's progress.
 pub fn Round.check(edit self, edit progress: Progress) {
@@ -288,15 +293,18 @@ fn Round.finish(edit self, edit progress: Progress) {
   claim every word: Word { @earned.has(word) == (old self).earns(word) }
 
   @earned = @instruction().words().filter(word => @earns(word))
+  @earned_by_ear = @earned.filter(word => @is_spoken and @blanks.has(word))
   @is_done = true
-  progress.credit(@earned)
+  progress.credit(@earned, by_ear: @earned_by_ear)
 }
 
-// A mistake is counted, ends the word's streak, and has it owed a scene with its hint and decoy.
+// A mistake is counted, ends the word's streak, takes its ear credits, and has it owed a scene with
+// its hint and decoy.
 pub spec fn adds_mistake(before: Record, after: Record, mistake: Mistake) -> Bool {
   after.misses == before.misses + 1
     and after.credits == before.credits
     and after.streak == 0
+    and after.ear_credits == 0
     and after.review == Review { taken_for: mistake.taken_for, shows_hint: true }
 }
 
