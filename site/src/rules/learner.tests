@@ -268,3 +268,33 @@ test "blanks and ear credits agree with a plain tally, whatever happens in a sce
     learner.apply(:next(rng.below(1_000_000)))
   }
 }
+
+// Someone who has earned every star with no sound, and has just been dealt a scene with no blanks.
+pub fn reader(seed: Int) -> Learner {
+  var learner = Learner(seed)
+  while learner.progress.learned_count() < scored_words.size {
+    answer(edit learner, learner.round.instruction())
+    learner.apply(:next(seed + learner.scene_number))
+    learner.apply(:lose_sound)
+  }
+
+  learner
+}
+
+test "a listener with every star knows all 27 by ear within 165 scenes, if they never slip" (
+  seed: u16,
+) {
+  set_time_limit(2m)
+  var learner = reader(seed), has_waited = false
+  for count in 0..165 {
+    if learner.progress.known_by_ear_count() == 27 { break }
+    is_useful = learner.round.blanks.any(word => not learner.progress.knows_by_ear(word))
+    expect is_useful or not has_waited
+    has_waited = not is_useful
+    learner.apply(:hear)
+    answer(edit learner, learner.round.instruction())
+    learner.apply(:next(seed + count))
+  }
+
+  expect learner.progress.known_by_ear_count() == 27
+}

@@ -156,7 +156,7 @@ pub fn Progress.advance_review(edit self, word: Word, was_credited: Bool) {
 
 // The word to build the next scene around. `last` is the one that the previous scene was built
 // around, which gets a rest unless it has just been misunderstood.
-pub fn Progress.next_focus(self, last: Word?) -> Word {
+pub fn Progress.next_focus(self, last: Word?, is_listening: Bool = false) -> Word {
   // A word that's owed a scene goes before all others, whatever its standing.
   claim every word: Word {
     if @record(word).review is some(review) and (review.shows_hint or word != last) {
@@ -190,7 +190,19 @@ pub fn Progress.next_focus(self, last: Word?) -> Word {
   }
 
   rested = scored_words.filter(word => @has_met(word) and word != last)
-  rested.min_by(word => (@record(word).streak, @record(word).credits)) else course[0]
+
+  // Once every word has its star, a listener practices those that they don't yet know by ear.
+  if is_listening and scored_words.all(word => @standing(word) == :learned) {
+    if @least_practiced(rested.filter(word => not @knows_by_ear(word))) is some(word) {
+      return word
+    }
+  }
+
+  @least_practiced(rested) else course[0]
+}
+
+fn Progress.least_practiced(self, words: [Word]) -> Word? {
+  words.min_by(word => (@record(word).streak, @record(word).credits))
 }
 
 // Owed words take turns, so that one that's always wrong doesn't keep the others waiting.

@@ -59,3 +59,20 @@ test "a word that gets its star before either of its scenes is still owed both" 
   progress.advance_review(bucket, true)
   expect progress.next_focus(pipe) == :number(:one)
 }
+
+test "with every star, a listener gets the words that they don't know by ear, after a rest" {
+  var progress = with_credits(List.filled(course.size, 3))
+  for _ in 0..3 {
+    progress.credit(course, by_ear: course.filter(word => word != bucket))
+  }
+
+  progress.credit([bucket])
+  expect progress.next_focus(none, is_listening: true) == bucket
+  expect progress.next_focus(bucket, is_listening: true) == pipe
+  expect progress.next_focus(none, is_listening: false) == pipe
+
+  // An owed word still goes first.
+  progress.miss(Mistake { word: pipe, taken_for: bucket })
+  for _ in 0..3 { progress.credit([pipe], by_ear: [pipe]) }
+  expect progress.next_focus(none, is_listening: true) == pipe
+}

@@ -67,7 +67,7 @@ pub fn deal(edit progress: Progress, last: Word?, seed: Int, is_listening: Bool)
   // It's about the word whose turn it is, and has the very decoy that the word was taken for.
   claim if (old progress).is_teachable() {
     progress.is_teachable()
-      and focus == (old progress).next_focus(last)
+      and focus == (old progress).next_focus(last, is_listening: is_listening)
       and result.instruction().has(focus)
   }
 
@@ -79,7 +79,8 @@ pub fn deal(edit progress: Progress, last: Word?, seed: Int, is_listening: Bool)
   claim result.arrangement.is_empty() and result.missed.is_empty() and not result.is_done
 
   var rng = random.new(seed)
-  exercise = compose.compose(progress, progress.next_focus(last), edit rng)
+  exercise =
+    compose.compose(progress, progress.next_focus(last, is_listening: is_listening), edit rng)
   purpose = purpose_of(exercise.focus, progress)
   if exercise.instruction.has(exercise.focus) { progress.meet(exercise.focus) }
   explained: List<Word> = if purpose is :new_word | :hinted_review { [exercise.focus] } else { [] }
