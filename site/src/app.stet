@@ -46,6 +46,15 @@ view Page() {
 view WorkerBar(worker: Worker) {
   live learned = worker.learner.progress.learned_count()
 
+  // This covers muting on either of a worker's screens or in another tab, and a scene that's dealt
+  // or resumed while the sound is muted.
+  task open_blanks_when_muted {
+    run while voice.is_muted and not worker.learner.round.blanks.is_empty()
+    restart on worker.id, worker.learner.scene_number
+
+    crew.play(worker.id, :lose_sound)
+  }
+
   <a class="name" href="?screen=gate" aria-label="Change worker">
     <Icon name={icons.users}/><bdi>{worker.name}</bdi>
   </a>

@@ -1,7 +1,8 @@
 import test_tabs { css, role }
-import ./pages { enroll, finish_scenes, start }
+import ./drill/voice { Voice }
+import ./pages { Silence, enroll, finish_scenes, start }
 
-with test_tabs
+with test_tabs, Voice = Silence {}
 
 test "no screen runs off the side of a small phone, even for a long name" {
   tab = start()

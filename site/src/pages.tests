@@ -4,12 +4,43 @@ import test_tabs { BrowserTab, css, open_tab, role }
 import ./drill/voice { Voice }
 import ./rules/learner { Learner }
 
-// With no voice, a test can run in the simulated browser, which is much quicker than Chromium.
+// With a fake voice, a test can run in the simulated browser, which is much quicker than Chromium.
+// This one can't speak, so every sentence is written.
 pub data Silence {}
 
 pub Silence is Voice {
   fn say(self, _text: Str) {}
+  fn wait_for_start(self) -> Voice.wait_for_start { :failed }
+  fn wait_for_end(self) -> Voice.wait_for_end { :failed }
 }
+
+pub type Stage = silent | talking | finished | broken
+
+// A voice that puts each text at `first`, where it stays until the test sets `stage`.
+pub data Talker { first: Stage = :talking, stage: Stage = :silent }
+
+// From a fake, :timed_out means "nothing yet", so the page goes on waiting.
+pub Talker is Voice {
+  fn say(edit self, _text: Str) { @stage = @first }
+
+  fn wait_for_start(self) -> Voice.wait_for_start {
+    match @stage {
+      :silent => :timed_out
+      :talking | :finished => :begun
+      :broken => :failed
+    }
+  }
+
+  fn wait_for_end(self) -> Voice.wait_for_end {
+    match @stage {
+      :silent | :talking => :timed_out
+      :finished => :ended
+      :broken => :failed
+    }
+  }
+}
+
+pub fn heard() -> List<Text> { Voice.say.calls.map(call => call.args.text) }
 
 pub fn enroll(tab: BrowserTab, name: Str, language: Str) {
   tab.type("Your name", name)
@@ -54,6 +85,13 @@ pub fn carry(tab: BrowserTab, piece: Str, place: Str) {
 pub fn on_mat(tab: BrowserTab) -> Text? { tab.attribute("on the mat", "aria-description") }
 
 pub fn sentence(tab: BrowserTab) -> Text { tab.texts(css("h1")).join("|") }
+
+// The sentence, with "_" for each blank.
+pub fn written(tab: BrowserTab) -> Text {
+  tab.texts(css("h1 button")).map(word => if word.is_empty() { "_" } else { word }).join(" ")
+}
+
+pub fn nth_word(position: Int) -> Text { css("h1 button:nth-of-type({position})") }
 
 // An instruction as a person reads it from the screen, with no help from the page's own code.
 pub data Order { count: Int, size: Text, thing: Text, place: Text }

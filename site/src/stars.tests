@@ -1,8 +1,11 @@
 // A word's star, on every screen that shows it.
 import test_tabs { BrowserTab, css, open_tab }
-import ./pages { Order, carry_out, finish_scenes, go_to_office, read_order, sentence, start }
+import ./drill/voice { Voice }
+import ./pages {
+  Order, Silence, carry_out, finish_scenes, go_to_office, read_order, sentence, start,
+}
 
-with test_tabs
+with test_tabs, Voice = Silence {}
 
 // The worker gets the number, "behind" and "mixer" wrong in the scene that brings in "put", and
 // then does four scenes right. That's three credits each for "behind" and "mixer", which are still

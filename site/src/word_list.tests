@@ -1,7 +1,10 @@
 import test_tabs { BrowserTab, css, open_tab }
-import ./pages { carry, carry_out, finish_scenes, go_to_office, read_order, sentence, start }
+import ./drill/voice { Voice }
+import ./pages {
+  Silence, carry, carry_out, finish_scenes, go_to_office, read_order, sentence, start,
+}
 
-with test_tabs
+with test_tabs, Voice = Silence {}
 
 // Each word that has been met, with what the page says of it.
 fn tiles(tab: BrowserTab) -> List<Text> {

@@ -12,6 +12,18 @@ ul { margin: 0; padding: 0; list-style: none }
 .tips { display: flex; flex-wrap: wrap; gap: 0.3rem 2rem; color: var(--muted-foreground) }
 .tips li { display: flex; align-items: center; gap: 0.5rem; margin: 0 }
 
+/* This is a small copy of a blank in the sentence. */
+.blank {
+  display: grid;
+  place-items: center;
+  width: 2.6em;
+  height: 1.4em;
+  border: 2px solid var(--ink);
+  border-radius: 0.3em;
+  background: #bfe5f2;
+  color: var(--primary-text);
+}
+
 .word-card {
   --picture-width: clamp(3.9rem, 9vw, 6rem);
   display: flex;

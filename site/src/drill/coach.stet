@@ -30,7 +30,7 @@ fn advice_for(round: Round, looked_up: Word?) -> Advice {
 pub view Coach(learner: Learner, language: Str, looked_up: Word?) {
   <div class="coach" role="status">
     match advice_for(learner.round, looked_up) {
-      :tip => <Tip/>
+      :tip => <Tip has_blanks={not learner.round.blanks.is_empty()}/>
       :meaning(word, label) => <WordCard word={word} language={language} label={label}/>
       :correction(mistake) => <Correction mistake={mistake} language={language}/>
       :praise => <Praise learner={learner}/>
@@ -38,10 +38,17 @@ pub view Coach(learner: Learner, language: Str, looked_up: Word?) {
   </div>
 }
 
-view Tip() {
+view Tip(has_blanks: Bool) {
   <ul class="tips">
     <li><Icon name={icons.hand}/>"Drag things into the yard"</li>
-    <li><Icon name={icons.circle_help}/>"Tap a word for help"</li>
+    if has_blanks {
+      <li>
+        <span class="blank"><Icon name={icons.ear}/></span>
+        "Listen, or" <Icon name={icons.pointer}/>"tap to see it"
+      </li>
+    } else {
+      <li><Icon name={icons.circle_help}/>"Tap a word for help"</li>
+    }
   </ul>
 }
 

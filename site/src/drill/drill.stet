@@ -39,7 +39,7 @@ pub view Drill(learner: Learner, language: Str, on.step: Step) {
   }
 
   <main class="drill">
-    <Sentence round={learner.round} on.look_up={look_up(value)}/>
+    <Sentence round={learner.round} on.look_up={look_up(value)} on.step={on.step(value)}/>
     <div class="stage">
       <Yard
         round={learner.round}

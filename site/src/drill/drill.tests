@@ -9,7 +9,7 @@ import ../rules/learner
 import ../rules/samples { busy_yard, long_pipe, short_pipe, two_short_pipes }
 import ../rules/scene { Piece, Scene }
 
-with test_tabs
+with test_tabs, Voice = Silence {}
 
 test "the first scene asks for a pipe, and has four full piles" {
   tab = start()
@@ -143,8 +143,7 @@ fn next_reminder(tab: BrowserTab) -> Text {
   word_card(tab)
 }
 
-test "a word that's right in its hinted scene loses the hint, though another word is wrong"
-    with Voice = Silence {} {
+test "a word that's right in its hinted scene loses the hint, though another word is wrong" {
   tab = remember_one()
   for _ in 0..3 {
     order = read_order(tab)
@@ -155,7 +154,7 @@ test "a word that's right in its hinted scene loses the hint, though another wor
   expect next_reminder(tab) == "" and sentence(tab).starts_with("Put one ")
 }
 
-test "a word that's wrong in its hinted scene keeps the hint" with Voice = Silence {} {
+test "a word that's wrong in its hinted scene keeps the hint" {
   tab = remember_one()
   carry_out(tab, Order { ..read_order(tab), count: 2, place: "in front of the mixer" })
   expect next_reminder(tab) == "Remember behind"

@@ -58,6 +58,24 @@ h1 {
 .word.earned { background: #d3f0d9; color: var(--right) }
 .word.missed { background: #fde0db; color: var(--wrong); text-decoration: underline wavy 2px }
 
+/* A blank has the ear of the Listen button, and stands up like the drill's other buttons. */
+.word.blank {
+  display: inline-grid;
+  place-items: center;
+  width: 2.6em;
+  height: 1.2em;
+  margin: 0;
+  border: 2px solid var(--ink);
+  background: #bfe5f2;
+  box-shadow: 0 3px 0 var(--ink);
+  color: var(--primary-text);
+  vertical-align: -0.05em;
+}
+
+.word.blank:hover { background: #e1f2f8 }
+.word.blank:active { translate: 0 2px; box-shadow: 0 1px 0 var(--ink) }
+.blank > :global(svg) { width: 0.85em; height: 0.85em }
+
 .listen {
   flex: none;
   width: clamp(2.5rem, 5vw, 3.2rem);

@@ -1,7 +1,6 @@
-import test_tabs
-import ../pages { Silence, finish_scenes, start }
-
-fn heard() -> List<Text> { Voice.say.calls.map(call => call.args.text) }
+import test_tabs { css, open_tab, wait }
+import ../pages { Silence, Talker, finish_scenes, heard, nth_word, resume, start, written }
+import ../rules/learner
 
 test "each instruction is read out once, and when muted only on request"
     with test_tabs, Voice = Silence {} {
@@ -15,4 +14,55 @@ test "each instruction is read out once, and when muted only on request"
   expect heard().size == 2
   tab.click("Listen")
   expect heard() == ["Pipe", "Bucket", "Pipe"]
+}
+
+const blanked = "Put _ short _ _ the _"
+const whole = "Put two short pipes behind the mixer"
+
+test "a voice that's silent has three seconds, however often Listen is pressed"
+    with test_tabs, Voice = Talker { first: :silent } {
+  tab = resume(learner.listening())
+  wait(2s)
+  if each(false, true) { tab.click("Listen") }
+  wait(800ms)
+  expect written(tab) == blanked
+  wait(300ms)
+  expect written(tab) == whole
+}
+
+test "a voice that's slow, but begins in time, keeps the blanks"
+    with test_tabs, Voice = Talker { first: :silent } {
+  tab = resume(learner.listening())
+  wait(2800ms)
+  Voice.stage = :talking
+  wait(100ms)
+  Voice.stage = :finished
+  wait(1m)
+  expect written(tab) == blanked
+}
+
+test "a voice that fails partway through opens the blanks" with test_tabs, Voice = Talker {} {
+  tab = resume(learner.listening())
+  wait(5s)
+  expect written(tab) == blanked
+  Voice.stage = :broken
+  wait(100ms)
+  expect written(tab) == whole
+}
+
+test "a voice that fails when it's asked again, or for one word, opens the blanks"
+    with test_tabs, Voice = Talker { first: :finished } {
+  tab = resume(learner.listening())
+  expect written(tab) == blanked
+  Voice.first = :broken
+  tab.click(each("Listen", nth_word(2)))
+  expect written(tab) == whole
+}
+
+test "with the browser's own voice, the instruction is soon either spoken or written"
+    with test_tabs {
+  tab = resume(learner.listening())
+  wait(3100ms)
+  saved = tab.stored_file("workers/jomar")?.text() else ""
+  expect written(tab) == whole or saved.contains(`"is_spoken":true`)
 }

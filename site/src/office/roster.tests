@@ -1,7 +1,8 @@
 import test_tabs { BrowserTab, css, open_tab }
-import ../pages { carry, enroll, finish_scenes, go_to_office, start }
+import ../drill/voice { Voice }
+import ../pages { Silence, carry, enroll, finish_scenes, go_to_office, start }
 
-with test_tabs
+with test_tabs, Voice = Silence {}
 
 // Jomar has finished two scenes. Bilal has finished one, and then taken a pipe for a bucket.
 fn office_with_two_workers() -> BrowserTab {

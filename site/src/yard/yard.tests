@@ -1,12 +1,13 @@
 import test_tabs { BrowserTab, css }
-import ../pages { Order, finish_scenes, read_order, resume, sentence, start }
+import ../drill/voice { Voice }
+import ../pages { Order, Silence, finish_scenes, read_order, resume, sentence, start }
 import ../rules/instruction { Instruction }
 import ../rules/learner
 import ../rules/samples { long_pipe, short_pipe, small_bucket }
 import ../rules/scene { Piece, Scene }
 import ../rules/words { Thing }
 
-with test_tabs
+with test_tabs, Voice = Silence {}
 
 // Plays on until the instruction has this in it.
 fn play_until(tab: BrowserTab, text: Str) -> Order {

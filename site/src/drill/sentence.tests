@@ -1,0 +1,88 @@
+import test_tabs { BrowserTab, css, open_tab }
+import ../pages { Talker, carry, heard, nth_word, resume, written }
+import ../rules/learner
+import ../rules/words { scored_words }
+import ./voice { Voice }
+
+with test_tabs, Voice = Talker {}
+
+const blanked = "Put _ short _ _ the _"
+const whole = "Put two short pipes behind the mixer"
+
+// A worker with every star, whose sentence has "in front of" and four other blanks.
+fn open_five_blanks() -> BrowserTab {
+  var worker = learner.reader(1)
+  while worker.round.blanks.size < 5 or not worker.round.blanks.has(:relation(:in_front_of)) {
+    learner.answer(edit worker, worker.round.instruction())
+    worker.apply(:next(worker.scene_number))
+  }
+
+  resume(worker)
+}
+
+test "blanks are all alike, to the eye and to a screen reader" {
+  tab = open_five_blanks()
+  (width, height) = each((1280, 720), (390, 800))
+  tab.resize(width, height)
+  expect written(tab) == "Put _ _ _ _ the _" and tab.count(css("h1 .blank > svg")) == 5
+
+  boxes = tab.bounding_boxes(css("h1 .blank"))
+  expect boxes.all(box => (box.width - boxes[0].width).abs() < 0.1 and box.width > 40.0)
+  for position in [2, 3, 4, 5, 7] {
+    expect tab.name_of(nth_word(position)) == "Blank: listen, or tap to see the word"
+  }
+
+  told = " {tab.name_of(css("h1"))} "
+  expect told.starts_with(" Put Blank")
+    and scored_words.all(it => not told.contains(" {it.text()} "))
+}
+
+test "a tap writes a blank's word and says it, and only a second tap shows its meaning" {
+  tab = resume(learner.listening())
+  expect written(tab) == blanked and tab.has_text(css(".tips"), "Listen, or")
+  tab.press_in(nth_word(5), "enter")
+  expect written(tab) == "Put _ short _ behind the _" and heard() == [whole, "behind"]
+  expect tab.is_focused("behind") and tab.count(css(".word-picture, .hint")) == 0
+
+  tab.click("behind")
+  expect tab.count(css(".word-picture[data-word=behind]")) == 1 and tab.count(css(".hint")) == 1
+  expect written(tab) == "Put _ short _ behind the _"
+}
+
+test "moving pieces and pressing Listen leave the blanks" {
+  tab = resume(learner.listening())
+  carry(tab, "short pipe", "behind the mixer")
+  tab.click("Clear")
+  tab.click("Listen")
+  tab.click("Listen")
+  expect written(tab) == blanked and heard() == [whole, whole, whole]
+}
+
+test "muting opens the blanks for good, in the yard, in My words or in another tab" {
+  tab = resume(learner.listening())
+  other = open_tab(tab.address())
+  expect written(tab) == blanked and written(other) == blanked
+
+  (pressed, is_in_my_words) = each((tab, false), (tab, true), (other, false))
+  if is_in_my_words { tab.click("My words") }
+  pressed.click("Mute")
+  pressed.click("Mute")
+  if is_in_my_words { tab.click("To the yard") }
+  expect written(tab) == whole and written(other) == whole
+  tab.reload()
+  expect written(tab) == whole
+}
+
+test "a scene that's resumed or dealt while the sound is muted has no blanks" {
+  tab = resume(learner.listening())
+  tab.click("Change worker")
+  tab.store(:local, "muted", "true")
+  tab.click("Jomar")
+  expect written(tab) == whole
+
+  for _ in 0..2 { carry(tab, "short pipe", "behind the mixer") }
+  tab.click("Check")
+  tab.click("Next")
+  tab.click("Mute")
+  expect not written(tab).contains("_") and heard().size == 1
+}
