@@ -13,6 +13,7 @@ aside > div { display: grid; align-content: center; gap: 0.4rem }
 h1 { overflow-wrap: anywhere }
 p { margin: 0 }
 .total { font-size: 1.1rem; font-weight: 700 }
+.listening { display: flex; align-items: center; gap: 0.5rem; min-height: 2.5rem }
 a { height: 3rem; margin-top: 0.6rem }
 
 .groups { display: grid; gap: 1.25rem }

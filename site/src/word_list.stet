@@ -27,6 +27,15 @@ pub view WordList(worker: Worker) {
             on.choose={crew.set_language(worker.id, value)}
           />
         </label>
+        <label class="listening">
+          <input
+            type="checkbox"
+            role="switch"
+            checked={worker.learner.is_listening}
+            on.change={crew.play(worker.id, :set_listening(checked))}
+          />
+          <Icon name={icons.ear}/>"Listening"
+        </label>
         <a class="button hi-vis" href="?screen=drill&worker={worker.id}">
           "To the yard" <Icon name={icons.arrow_right}/>
         </a>
@@ -42,7 +51,7 @@ pub view WordList(worker: Worker) {
                 word={word}
                 history={@history}
                 language={worker.language}
-                is_covered={worker.learner.round.can_earn(word)}
+                is_covered={worker.learner.covers(word)}
                 on.look_up={crew.play(worker.id, :explain(word))}
               />
             }

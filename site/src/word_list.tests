@@ -1,8 +1,10 @@
 import test_tabs { BrowserTab, css, open_tab }
 import ./drill/voice { Voice }
 import ./pages {
-  Silence, carry, carry_out, finish_scenes, go_to_office, read_order, sentence, start,
+  Silence, Talker, carry, carry_out, finish_scenes, go_to_office, nth_word, read_order, resume,
+  sentence, start, written,
 }
+import ./rules/learner
 
 with test_tabs, Voice = Silence {}
 
@@ -134,4 +136,44 @@ test "the office's look at a worker's words costs them nothing" {
   tab.click("Jomar")
   expect pictured(tab) == ["bucket"]
   expect answer(tab) == "pipe +1"
+}
+
+fn covered(tab: BrowserTab) -> List<Text> { tab.texts(css("li:has(.cover) strong")) }
+
+test "every starred word is covered while a blank remains, and no longer" with Voice = Talker {} {
+  tab = resume(learner.listening())
+  for position in [2, 4, 5] { tab.click(nth_word(position)) }
+  tab.click("My words")
+  expect covered(tab) == ["two", "short", "pipe", "bucket", "behind", "mixer", "truck"]
+  expect pictured(tab).size == 29 - 7 and hints(tab).size == 29 - 7
+
+  tab.click("Look up bucket")
+  tab.reload()
+  expect covered(tab) == ["two", "short", "pipe", "behind", "mixer", "truck"]
+  tab.click("Look up mixer")
+  expect covered(tab) == ["two", "short", "pipe", "behind"]
+}
+
+test "the Listening switch starts on, and turning it off opens the blanks and deals no more"
+    with Voice = Talker {} {
+  tab = resume(learner.listening())
+  tab.click("My words")
+  expect tab.is_checked("Listening")
+  if each(false, true) {
+    tab.click("Listening")
+  } else {
+    go_to_office(tab)
+    expect tab.is_checked("Listening for Jomar")
+    tab.click("Listening for Jomar")
+    tab.click("Jomar")
+  }
+
+  tab.reload()
+  expect not tab.is_checked("Listening")
+  expect covered(tab) == ["two", "short", "pipe", "behind", "mixer"]
+  tab.click("To the yard")
+  for _ in 0..8 {
+    expect not written(tab).contains("_")
+    finish_scenes(tab, 1)
+  }
 }

@@ -10,7 +10,16 @@ import ./report
 
 const hard_words_shown = 8
 
-data Row { id: Text, name: Text, language: Text, scenes: Int, learned: Int, mixed_up: Text }
+data Row {
+  id: Text,
+  name: Text,
+  language: Text,
+  scenes: Int,
+  learned: Int,
+  mixed_up: Text,
+  is_listening: Bool,
+}
+
 pub Row is fields.Fields
 
 fn row_for(worker: Worker) -> Row {
@@ -22,6 +31,7 @@ fn row_for(worker: Worker) -> Row {
     scenes: worker.learner.scenes_done(),
     learned: history.learned_count(),
     mixed_up: history.words_that_are(:mixed_up).map(word => word.text()).join(", "),
+    is_listening: worker.learner.is_listening,
   }
 }
 
@@ -31,6 +41,7 @@ const columns = [
   data_table.column("scenes", "Scenes done", numeric: true),
   data_table.column("learned", "Words learned", numeric: true),
   data_table.column("mixed_up", "Mixed up now"),
+  data_table.column("is_listening", "Listening", searchable: false),
   data_table.actions_column("Remove"),
 ]
 
@@ -56,6 +67,13 @@ pub view Roster() {
           aria-label="Language of {row.name}"
           language={row.language}
           on.choose={crew.set_language(row.id, value)}
+        />
+        "is_listening" => <input
+          type="checkbox"
+          role="switch"
+          aria-label="Listening for {row.name}"
+          checked={row.is_listening}
+          on.change={crew.play(row.id, :set_listening(checked))}
         />
         "actions" => <button
           class="ghost icon"

@@ -44,6 +44,16 @@ test "a worker's language can be changed" {
   expect tab.texts(css(".hint")) == ["دلو", "ماسورة"]
 }
 
+test "each worker has their own Listening switch" {
+  tab = office_with_two_workers()
+  tab.click("Listening for Bilal")
+  tab.reload()
+  expect not tab.is_checked("Listening for Bilal") and tab.is_checked("Listening for Jomar")
+  tab.click("Listening for Bilal")
+  tab.click("Bilal")
+  expect tab.is_checked("Listening")
+}
+
 test "a worker is removed only once that's confirmed" {
   tab = office_with_two_workers()
   tab.click("Remove Bilal")

@@ -45,6 +45,15 @@ pub fn Learner.new(seed: Int) -> Learner {
 
 pub fn Learner.scenes_done(self) -> Int { @scene_number - Int(not @round.is_done) }
 
+// Whether My words covers this word's picture and hint. Covering just the sentence's words would give
+// its blanks away, so while it has any, every starred word is covered until it's looked up.
+pub fn Learner.covers(self, word: Word) -> Bool {
+  is_like_a_blank = not @round.blanks.is_empty()
+    and @progress.standing(word) == :learned
+    and not @round.explained.has(word)
+  @round.can_earn(word) or is_like_a_blank
+}
+
 pub fn Learner.apply(edit self, step: Step) {
   // A scene lasts until it's done and the learner asks for the next.
   spec moves_on = step is :next(_) and old @round.is_done
