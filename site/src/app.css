@@ -39,6 +39,7 @@ button > :global(svg) { width: 1.3rem; height: 1.3rem }
 .brand > :global(svg) { width: 1.6rem; height: 1.6rem; padding: 0; background: none; color: inherit }
 .name { min-width: 0 }
 .name bdi { overflow: hidden; text-overflow: ellipsis }
+.ear-score { display: flex; align-items: center; gap: 0.2rem }
 
 progress { flex: none; width: 9rem; background: #625a53 }
 progress::-webkit-progress-bar { background: #625a53 }
@@ -48,4 +49,8 @@ progress::-moz-progress-bar { background: var(--hi-vis) }
 @media (max-width: 48rem) {
   header:has(.name) .brand span,
   progress { display: none }
+}
+
+@media (max-width: 28rem) {
+  header:has(.name) { gap: 0.4rem; padding-right: 0.25rem; font-size: 0.8rem }
 }

@@ -60,6 +60,10 @@ view WorkerBar(worker: Worker) {
   </a>
   <progress aria-label="Words learned" max={scored_words.size} value={@learned}></progress>
   <span class="score">"★ {@learned} / {scored_words.size}"</span>
+  <span class="ear-score" title="Known by ear">
+    <Icon name={icons.ear}/>"{worker.learner.progress.known_by_ear_count()}"
+    <span class="sr-only">" known by ear"</span>
+  </span>
   <a href="?screen=words&worker={worker.id}"><Icon name={icons.building}/>"My words"</a>
   <button
     class="plain"

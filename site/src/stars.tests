@@ -42,7 +42,7 @@ fn learned_in_my_words(tab: BrowserTab) -> List<Text> {
 // "Words learned" and "Mixed up now".
 fn office_figures(tab: BrowserTab) -> List<Text> {
   go_to_office(tab)
-  tab.texts(css("tbody tr > :is(:nth-child(4), :nth-child(5))"))
+  tab.texts(css("tbody tr > :is(:nth-child(4), :nth-child(6))"))
 }
 
 test "a word has its star everywhere at its third credit, even if it's still owed a scene" {

@@ -7,12 +7,19 @@
 }
 
 aside { position: sticky; top: 1.5rem; display: grid; gap: 1rem }
-aside > :global(svg) { width: 100%; border: 2px solid var(--ink); border-radius: 16px }
 aside > div { display: grid; align-content: center; gap: 0.4rem }
+
+/* In a low window the tower shrinks, to keep the switch and the way back in sight. */
+aside > :global(svg) {
+  width: clamp(6rem, (100dvh - 27rem) * 0.62, 100%);
+  border: 2px solid var(--ink);
+  border-radius: 16px;
+}
 
 h1 { overflow-wrap: anywhere }
 p { margin: 0 }
 .total { font-size: 1.1rem; font-weight: 700 }
+.by-ear { display: flex; align-items: center; gap: 0.4rem; color: var(--primary-text) }
 .listening { display: flex; align-items: center; gap: 0.5rem; min-height: 2.5rem }
 a { height: 3rem; margin-top: 0.6rem }
 
@@ -65,6 +72,22 @@ strong { margin-top: 0.25rem }
 .hint { color: var(--primary-text) }
 small { margin-top: auto; padding-top: 0.25rem; font-weight: 600 }
 
+.ear-credits {
+  display: flex;
+  align-items: center;
+  gap: 0.25rem;
+  margin-top: 0.2rem;
+  padding: 0.1rem 0.5rem;
+  border-radius: 1rem;
+  background: #e1f2f8;
+  color: var(--primary-text);
+  font-size: 0.8rem;
+  font-weight: 600;
+  white-space: nowrap;
+}
+
+.ear-credits.known { background: var(--primary); color: #fff }
+
 [data-standing="unmet"] {
   justify-content: center;
   min-height: 5.6rem;
@@ -78,7 +101,8 @@ small { margin-top: auto; padding-top: 0.25rem; font-weight: 600 }
 [data-standing="mixed_up"] { border-color: var(--wrong) }
 [data-standing="mixed_up"] small { color: var(--wrong) }
 
-@media (max-width: 48rem) {
+@media (max-width: 48rem), (max-height: 33rem) {
   .word-list { grid-template-columns: minmax(0, 1fr); gap: 1.5rem }
   aside { position: static; grid-template-columns: 8rem minmax(0, 1fr) }
+  aside > :global(svg) { width: 100% }
 }

@@ -4,7 +4,7 @@ import ./art/tower { Tower }
 import ./art/word_picture { WordPicture }
 import ./crew { Worker }
 import ./hints/language_select { LanguageSelect }
-import ./rules/progress { Progress, streak_to_learn }
+import ./rules/progress { Progress, ear_credits_to_know, streak_to_learn }
 import ./rules/words { Kind, Word, course, scored_words }
 
 pub view WordList(worker: Worker) {
@@ -17,6 +17,10 @@ pub view WordList(worker: Worker) {
       <div>
         <h1><bdi>{worker.name}</bdi></h1>
         <p class="total">"{@learned} of {scored_words.size} words learned"</p>
+        <p class="total by-ear">
+          <Icon name={icons.ear}/>
+          "{@history.known_by_ear_count()} of {scored_words.size} known by ear"
+        </p>
         <p class="muted">
           "Get a word right {streak_to_learn} times in a row, with no help, to build a floor."
         </p>
@@ -79,6 +83,13 @@ view Tile(word: Word, history: Progress, language: Str, is_covered: Bool, on.loo
         <bdi class="hint">{hint}</bdi>
       }
       <small>{status_of(word, history)}</small>
+      if history.standing(word) == :learned {
+        shown = min(history.record(word).ear_credits, ear_credits_to_know)
+        <span class="ear-credits" class.known={history.knows_by_ear(word)}>
+          <Icon name={icons.ear}/>"{shown} of {ear_credits_to_know}"
+          <span class="sr-only">" by ear"</span>
+        </span>
+      }
     } else {
       <Icon name={icons.lock}/>
       <small class="sr-only">{status_of(word, history)}</small>

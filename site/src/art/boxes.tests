@@ -13,6 +13,10 @@ pub fn Edges.contains(self, other: Edges) -> Bool {
   @spans(other) and @top <= other.top and other.bottom <= @bottom
 }
 
+pub fn Edges.is_clear_of(self, other: Edges) -> Bool {
+  @right <= other.left or other.right <= @left or @bottom <= other.top or other.bottom <= @top
+}
+
 fn edges_of(box: BoundingBox) -> Edges {
   Edges { left: box.x, right: box.x + box.width, top: box.y, bottom: box.y + box.height }
 }

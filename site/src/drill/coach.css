@@ -44,7 +44,7 @@ ul { margin: 0; padding: 0; list-style: none }
 .taken small { color: var(--wrong) }
 .taken > :global(.word-picture) { outline: 3px solid var(--wrong) }
 
-.praise { display: flex; flex-wrap: wrap; align-items: center; gap: 0.2rem 1.5rem }
+.praise { display: flex; flex-wrap: wrap; align-items: center; gap: 0.2rem 1.5rem; padding: 0.3rem 0 }
 
 .praise strong {
   display: flex;
@@ -57,6 +57,7 @@ ul { margin: 0; padding: 0; list-style: none }
 .praise ul { display: flex; flex-wrap: wrap; gap: 0.25rem }
 
 .praise li {
+  display: flex;
   margin: 0;
   padding: 0.1em 0.5em;
   border-radius: 1em;
@@ -66,6 +67,27 @@ ul { margin: 0; padding: 0; list-style: none }
 }
 
 .praise .learned { background: var(--hi-vis) }
+
+/* An ear credit is the blue end of its word's tag. */
+.by-ear {
+  display: flex;
+  align-items: center;
+  margin: -0.1em -0.5em -0.1em 0.3em;
+  padding: 0 0.4em 0 0.2em;
+  border-radius: 0 1em 1em 0;
+  background: var(--primary);
+  color: #fff;
+}
+
+.praise p {
+  display: flex;
+  align-items: center;
+  gap: 0.3em;
+  margin: 0;
+  color: var(--primary-text);
+  font-size: clamp(0.74rem, 1.6vw, 1.1rem);
+  font-weight: 700;
+}
 
 @media (max-width: 48rem) {
   .word-card { flex: 1 }

@@ -4,6 +4,7 @@ import ../art/word_picture { WordPicture }
 import ../crew
 import ../rules/judge { Mistake }
 import ../rules/learner { Learner }
+import ../rules/progress { ear_credits_to_know }
 import ../rules/round { Round }
 import ../rules/words { Word, scored_words }
 
@@ -73,6 +74,10 @@ view Correction(mistake: Mistake, language: Str) {
 }
 
 view Praise(learner: Learner) {
+  live newly_known = learner.round.earned_by_ear
+    .filter(word => learner.progress.record(word).ear_credits == ear_credits_to_know)
+    .map(word => word.text())
+
   <div class="praise">
     if learner.progress.learned_count() == scored_words.size {
       <strong><Icon name={icons.trophy}/>"You know every word!"</strong>
@@ -82,8 +87,18 @@ view Praise(learner: Learner) {
     <ul>
       for word in learner.round.earned key word.text() {
         is_learned = learner.progress.standing(word) == :learned
-        <li class.learned={is_learned}>"{word.text()} {if is_learned { "★" } else { "+1" }}"</li>
+        <li class.learned={is_learned}>
+          "{word.text()} {if is_learned { "★" } else { "+1" }}"
+          if learner.round.earned_by_ear.has(word) {
+            <span class="by-ear">
+              <Icon name={icons.ear}/>" +1" <span class="sr-only">" by ear"</span>
+            </span>
+          }
+        </li>
       }
     </ul>
+    if not @newly_known.is_empty() {
+      <p><Icon name={icons.ear}/>"Now known by ear: {@newly_known.join(", ")}"</p>
+    }
   </div>
 }

@@ -9,16 +9,19 @@
 
 /* Its height is fixed, so that the yard doesn't shift under a finger when the advice changes. */
 footer {
+  --height: 6.25rem;
   display: flex;
   align-items: center;
   gap: 1rem;
-  height: 6.25rem;
+  height: var(--height);
+  min-height: var(--height);
   padding: 0 var(--page-margin);
   border-top: 2px solid var(--ink);
   background: #fff;
 }
 
-footer.done { background: #e2f5e6 }
+/* Once the scene is done, it may grow to fit the praise. */
+footer.done { height: auto; background: #e2f5e6 }
 
 .controls { display: flex; gap: 0.6rem }
 
@@ -27,7 +30,7 @@ button.hi-vis { min-width: 9.5rem }
 button.next { background: var(--right); color: #fff }
 
 @media (max-width: 48rem) {
-  footer { height: 9.25rem; flex-direction: column; align-items: stretch; gap: 0; padding-bottom: 0.75rem }
+  footer { --height: 9.25rem; flex-direction: column; align-items: stretch; gap: 0; padding-bottom: 0.75rem }
   button { height: 2.9rem; padding: 0 0.75rem }
   button.hi-vis { flex: 1; min-width: 0 }
 }

@@ -64,7 +64,7 @@ h1 {
   place-items: center;
   width: 2.6em;
   height: 1.2em;
-  margin: 0;
+  margin: 0 0 3px;
   border: 2px solid var(--ink);
   background: #bfe5f2;
   box-shadow: 0 3px 0 var(--ink);

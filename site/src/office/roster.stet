@@ -16,6 +16,7 @@ data Row {
   language: Text,
   scenes: Int,
   learned: Int,
+  known_by_ear: Int,
   mixed_up: Text,
   is_listening: Bool,
 }
@@ -30,6 +31,7 @@ fn row_for(worker: Worker) -> Row {
     language: worker.language,
     scenes: worker.learner.scenes_done(),
     learned: history.learned_count(),
+    known_by_ear: history.known_by_ear_count(),
     mixed_up: history.words_that_are(:mixed_up).map(word => word.text()).join(", "),
     is_listening: worker.learner.is_listening,
   }
@@ -40,6 +42,7 @@ const columns = [
   data_table.column("language", "Language"),
   data_table.column("scenes", "Scenes done", numeric: true),
   data_table.column("learned", "Words learned", numeric: true),
+  data_table.column("known_by_ear", "Known by ear", numeric: true),
   data_table.column("mixed_up", "Mixed up now"),
   data_table.column("is_listening", "Listening", searchable: false),
   data_table.actions_column("Remove"),

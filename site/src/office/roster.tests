@@ -1,6 +1,8 @@
 import test_tabs { BrowserTab, css, open_tab }
 import ../drill/voice { Voice }
-import ../pages { Silence, carry, enroll, finish_scenes, go_to_office, start }
+import ../pages { Silence, carry, enroll, finish_scenes, go_to_office, resume, start }
+import ../rules/learner
+import ../rules/samples { ladder_yard, longest }
 
 with test_tabs, Voice = Silence {}
 
@@ -31,7 +33,7 @@ test "the office sees each worker's figures, and the words that trip them" {
   tab = office_with_two_workers()
   expect column(tab, 1) == ["Bilal", "Jomar"]
   expect column(tab, 3) == ["1", "2"] and column(tab, 4) == ["0", "0"]
-  expect column(tab, 5) == ["bucket", ""]
+  expect column(tab, 5) == ["0", "0"] and column(tab, 6) == ["bucket", ""]
   expect tab.texts(css("ol strong")) == ["bucket"]
   expect tab.texts(css("ol small")) == ["1 worker, 1 mistake"]
 }
@@ -80,4 +82,16 @@ test "the office counts the same learned words as the worker sees" {
   go_to_office(tab)
   expect column(tab, 3) == ["16"] and column(tab, 4) != ["0"]
   expect score == ["★ {column(tab, 4)[0]} / 27"]
+}
+
+test "the office can sort its workers by the words that they know by ear" {
+  tab = resume(learner.listening_to(longest, ladder_yard, 3))
+  tab.click("Change worker")
+  enroll(tab, "Zaid", "Urdu")
+  go_to_office(tab)
+  expect column(tab, 1) == ["Jomar", "Zaid"] and column(tab, 5) == ["27", "0"]
+  tab.click("Known by ear")
+  expect column(tab, 1) == ["Zaid", "Jomar"]
+  tab.click("Known by ear")
+  expect column(tab, 1) == ["Jomar", "Zaid"]
 }

@@ -45,8 +45,8 @@ pub fn Learner.new(seed: Int) -> Learner {
 
 pub fn Learner.scenes_done(self) -> Int { @scene_number - Int(not @round.is_done) }
 
-// Whether My words covers this word's picture and hint. Covering just the sentence's words would give
-// its blanks away, so while it has any, every starred word is covered until it's looked up.
+// Whether My words covers this word's picture and hint. Covering just the sentence's words would
+// give its blanks away, so while it has any, every starred word is covered until it's looked up.
 pub fn Learner.covers(self, word: Word) -> Bool {
   is_like_a_blank = not @round.blanks.is_empty()
     and @progress.standing(word) == :learned

@@ -51,6 +51,15 @@ pub fn listening() -> Learner {
   learner
 }
 
+// Someone with every star, and this many ear credits for each word, whose sentence is all blanks.
+pub fn listening_to(instruction: Instruction, yard: Scene, ear_credits: Int) -> Learner {
+  var learner = facing(instruction, yard)
+  for word in scored_words { give_star(edit learner, word) }
+  for _ in 0..ear_credits { learner.progress.credit(scored_words, by_ear: scored_words) }
+  learner.round = round.with_blanks(learner.round, instruction.words().filter(it => it.is_scored()))
+  learner
+}
+
 // The instruction as it's heard by someone who gets any number of its words wrong.
 fn misheard(round: Round, edit rng: Rng) -> Instruction {
   var heard = round.instruction()

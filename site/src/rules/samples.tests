@@ -28,6 +28,25 @@ pub const busy_yard = Scene {
   landmarks: [:mixer, :truck],
 }
 
+// "Put three short ladders in front of the scaffold" is as long as an instruction gets.
+pub const longest = Instruction {
+  ..two_short_pipes,
+  number: :three,
+  thing: :ladder,
+  relation: :in_front_of,
+  landmark: :scaffold,
+}
+
+pub const ladder_yard = Scene {
+  stock: [
+    Piece { thing: :ladder, scale: :lesser },
+    Piece { thing: :ladder, scale: :greater },
+    short_plank,
+    Piece { thing: :plank, scale: :greater },
+  ],
+  landmarks: [:scaffold, :bench],
+}
+
 pub fn several(count: Size, piece: Piece, spot: Spot) -> List<Placed> {
   List.filled(count, Placed { piece, spot })
 }
