@@ -1,8 +1,10 @@
 // What a worker earns by listening, on every screen that shows it.
-import test_tabs { BrowserTab, css, wait }
+import test_tabs { BrowserTab, css, open_tab, wait }
 import ./art/boxes { measure }
 import ./drill/voice { Voice }
-import ./pages { Talker, carry, go_to_office, heard, resume, written }
+import ./pages {
+  Talker, carry, carry_out, go_to_office, heard, last_heard, nth_word, order_in, resume, written,
+}
 import ./rules/learner
 import ./rules/samples { ladder_yard, longest }
 
@@ -80,4 +82,166 @@ test "the longest praise fits its strip, and the strip fits the window" {
   (strip, text) = (measure(tab, "footer"), measure(tab, ".praise > *"))
   expect strip.contains(text) and text.is_clear_of(measure(tab, ".controls"))
   expect strip.bottom <= F64(height)
+}
+
+test "an opened blank stays open after a reload, and earns ordinary credit unless it's looked up" {
+  tab = open_scene()
+  tab.click(nth_word(5))
+  tab.reload()
+  expect written(tab) == "Put _ short _ behind the _" and heard() == [whole, "behind", whole]
+  is_looked_up = each(false, true)
+  if is_looked_up { tab.click("behind") }
+  answer_right(tab)
+  expect praise(tab).filter(line => line.starts_with("behind"))
+    == if is_looked_up { [] } else { ["behind ★"] }
+  expect praise(tab).size == if is_looked_up { 5 } else { 6 }
+  expect ear_credits(tab) == "two 1 pipe 3 bucket 0 behind 0 mixer 1 truck 0"
+}
+
+test "a mistake on a blank takes its star and its ear credits, and it's written in its next scene" {
+  tab = open_scene()
+  for _ in 0..2 { carry(tab, "short plank", "behind the mixer") }
+  tab.click("Check")
+  expect written(tab) == whole and tab.texts(css(".missed")) == ["pipes"]
+  expect tab.texts(css(".taken strong")) == ["plank"]
+  tab.click("Clear")
+  answer_right(tab)
+  expect praise(tab).is_empty()
+  expect ear_credits(tab) == "two 0 bucket 0 behind 0 mixer 0 truck 0"
+
+  tab.click("Next")
+  expect tab.texts(css(".word-card small, .word-card strong")) == ["Remember", "pipe"]
+  starred = ["two", "behind", "mixer", "truck"]
+  said = last_heard().words().list().map(word => if starred.has(word) { "_" } else { Text(word) })
+  expect written(tab) == said.join(" ") and written(tab).contains("pipe")
+  go_to_office(tab)
+  expect tab.texts(css("ol li")) == ["pipe 1 worker, 1 mistake"]
+}
+
+test "a hedge earns ear credits only for the blanks that earn credit" {
+  tab = open_scene()
+  carry(tab, "short pipe", "in front of the mixer")
+  answer_right(tab)
+  expect tab.texts(css("h1 .earned")) == ["short", "pipes", "mixer"]
+  expect tab.texts(css("h1 .missed")) == ["behind"]
+  expect ear_credits(tab) == "two 0 pipe 3 bucket 0 mixer 1 truck 0"
+}
+
+test "a cover that's lifted opens its blank, and costs that word alone" {
+  tab = open_scene()
+  tab.click("My words")
+  expect tab.count(css(".cover")) == 7
+  tab.click("Look up bucket")
+  tab.click("Look up mixer")
+  tab.click("To the yard")
+  expect written(tab) == "Put _ short _ _ the mixer"
+  answer_right(tab)
+  expect praise(tab) == [
+    "two ★ +1 by ear",
+    "short +1",
+    "pipe ★ +1 by ear",
+    "behind ★ +1 by ear",
+    "Now known by ear: pipe",
+  ]
+}
+
+fn expect_ordinary_credit_alone(tab: BrowserTab) {
+  answer_right(tab)
+  expect praise(tab) == ["two ★", "short +1", "pipe ★", "behind ★", "mixer ★"]
+  expect ear_credits(tab) == "two 0 pipe 2 bucket 0 behind 0 mixer 0 truck 0"
+}
+
+test "after muting, a right answer earns ordinary credit alone, and later scenes have blanks" {
+  tab = open_scene()
+  tab.click("Mute")
+  tab.click("Mute")
+  tab.click("Listen")
+  expect written(tab) == whole
+  expect_ordinary_credit_alone(tab)
+  expect_blanks_again(tab)
+}
+
+test "it's the same with a voice that fails or is silent" {
+  Voice.first = each(:broken, :silent)
+  tab = resume(learner.listening())
+  wait(3100ms)
+  expect written(tab) == whole
+  expect_ordinary_credit_alone(tab)
+  Voice.first = :talking
+  expect_blanks_again(tab)
+}
+
+// Most of this worker's words have no star, so this plays on until a starred one is said.
+fn expect_blanks_again(tab: BrowserTab) {
+  tab.click("Next")
+  while not ["two", "pipe", "behind", "mixer", "bucket", "truck"].any(
+    it => last_heard().contains(it)
+  ) {
+    carry_out(tab, order_in(last_heard()))
+    tab.click("Next")
+  }
+
+  expect written(tab).contains("_")
+}
+
+test "a lucky answer before the voice has begun earns no ear credit" {
+  Voice.first = :silent
+  tab = open_scene()
+  expect_ordinary_credit_alone(tab)
+}
+
+test "saying one word doesn't count as saying the instruction, though Listen then does" {
+  Voice.first = :silent
+  tab = open_scene()
+  Voice.first = :finished
+  tab.click(nth_word(5))
+  wait(1m)
+  expect written(tab) == "Put _ short _ behind the _"
+  if each(false, true) { return expect_ordinary_credit_alone(tab) }
+  tab.click("Listen")
+  answer_right(tab)
+  expect ear_credits(tab) == "two 1 pipe 3 bucket 0 behind 0 mixer 1 truck 0"
+}
+
+// The page saved this before it had blanks. One of four cones is on the truck.
+const saved_reader: [u8] = embed "saved_reader.json"
+
+fn open_saved_reader() -> BrowserTab {
+  tab = open_tab("/")
+  tab.store_file("workers/jomar", saved_reader)
+  tab.visit("/?screen=drill&worker=jomar")
+  expect tab.texts(css(".score, .ear-score")) == ["★ 27 / 27", "0 known by ear"]
+  expect written(tab) == "Put four big cones on the truck"
+  for _ in 0..3 { carry(tab, "big cone", "on the truck") }
+  tab.click("Check")
+  expect praise(tab) == ["four ★", "big ★", "cone ★", "on ★", "truck ★"]
+  tab
+}
+
+test "a worker who was saved with every star comes to know them all by ear, just by listening" {
+  set_time_limit(5m)
+  tab = open_saved_reader()
+  for _ in 0..165 {
+    tab.click("Next")
+    expect written(tab).replace("_ ", "") == "Put the _"
+    carry_out(tab, order_in(last_heard()))
+    if tab.texts(css(".ear-score")) == ["27 known by ear"] { break }
+  }
+
+  expect totals(tab) == ["27 known by ear", "27 of 27 known by ear", "27"]
+}
+
+test "with listening turned off by the office, they see no blank and earn no ear credit" {
+  tab = open_saved_reader()
+  go_to_office(tab)
+  tab.click("Listening for Jomar")
+  tab.click("Jomar")
+  tab.click("To the yard")
+  for _ in 0..5 {
+    tab.click("Next")
+    expect written(tab) == last_heard()
+    carry_out(tab, order_in(last_heard()))
+  }
+
+  expect ear_credits(tab).words().list().count(it => it == "0") == 27
 }

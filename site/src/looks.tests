@@ -2,7 +2,9 @@
 import test_tabs { BrowserTab, css }
 import ./drill/voice { Voice }
 import ./hints/sheet
-import ./pages { Silence, carry, carry_out, go_to_office, read_order, resume, sentence }
+import ./pages {
+  Order, Talker, carry, carry_out, go_to_office, last_heard, order_in, resume, sentence,
+}
 import ./rules/learner { Learner }
 import ./rules/words { Thing, Word, scored_words }
 
@@ -42,16 +44,20 @@ fn on_show(tab: BrowserTab, words: [Word]) -> List<Word> {
   })
 }
 
-fn words_asked(tab: BrowserTab) -> List<Word> {
-  said = " {sentence(tab).lower_ascii()} "
+fn words_in(text: Str) -> List<Word> {
+  said = " {text.lower_ascii().replace(",", "")} "
   scored_words.filter(word => said.contains(" {word.text()} ") or said.contains(" {word.text()}s "))
+}
+
+fn praised(tab: BrowserTab, selector: Str) -> List<Text> {
+  tab.texts(css(selector)).map(it => Text(it.replace(" +1 by ear", "").cut_last(' ').0)).sorted()
 }
 
 fn go_to_yard(tab: BrowserTab) {
   if tab.is_visible("To the yard") { tab.click("To the yard") }
 }
 
-fn act(tab: BrowserTab, action: Action, asked: [Word]) {
+fn act(tab: BrowserTab, action: Action, asked: [Word], order: Order) {
   match action {
     :open_my_words => tab.click("My words")
     :open_from_office => {
@@ -70,7 +76,6 @@ fn act(tab: BrowserTab, action: Action, asked: [Word]) {
     :reload => tab.reload()
     :answer_wrong => {
       go_to_yard(tab)
-      order = read_order(tab)
       others = Thing.all.filter(thing => thing.name != order.thing)
       pieces = others.flat_map(thing => ["long {thing.name}", "big {thing.name}"])
       piece = pieces.first_where(it => tab.is_visible("Store: {it}")) else panic("there's a decoy")
@@ -81,18 +86,24 @@ fn act(tab: BrowserTab, action: Action, asked: [Word]) {
   }
 }
 
-test "a first answer earns just the words that the scene never showed" (
+test "a first answer earns just the words that were never shown, and by ear those never written" (
+  has_voice: Bool,
   head_start: HeadStart,
   scenes: Scenes,
-) with test_tabs, Voice = Silence {} {
+) with test_tabs, Voice = Talker {} {
   set_time_limit(2m)
+  if not has_voice { Voice.first = :broken }
   tab = start_after(head_start)
   for actions in scenes {
-    asked = words_asked(tab)
+    (asked, order) = (words_in(last_heard()), order_in(last_heard()))
+    var unwritten = asked.filter(word => not words_in(sentence(tab)).has(word))
+    expect has_voice or unwritten.is_empty()
     var unaided = asked.filter(word => not on_show(tab, [word]).has(word))
     for action in actions {
-      act(tab, action, asked)
+      act(tab, action, asked, order)
       shown = on_show(tab, asked)
+      in_writing = words_in(sentence(tab))
+      unwritten.retain(word => not in_writing.has(word) and not shown.has(word))
 
       // Opening My words gives nothing away, and holds back nothing that can't earn.
       if action is :open_my_words | :open_from_office {
@@ -103,9 +114,9 @@ test "a first answer earns just the words that the scene never showed" (
     }
 
     go_to_yard(tab)
-    carry_out(tab, read_order(tab))
-    earned = tab.texts(css(".praise li")).map(praise => Text(praise.cut_last(' ').0))
-    expect earned.sorted() == unaided.map(word => word.text()).sorted()
+    carry_out(tab, order)
+    expect praised(tab, ".praise li") == unaided.map(word => word.text()).sorted()
+    expect praised(tab, ".praise li:has(.by-ear)") == unwritten.map(word => word.text()).sorted()
     tab.click("Next")
   }
 }

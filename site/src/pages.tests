@@ -93,11 +93,16 @@ pub fn written(tab: BrowserTab) -> Text {
 
 pub fn nth_word(position: Int) -> Text { css("h1 button:nth-of-type({position})") }
 
-// An instruction as a person reads it from the screen, with no help from the page's own code.
+// An instruction as a person reads or hears it, with no help from the page's own code.
 pub data Order { count: Int, size: Text, thing: Text, place: Text }
 
-pub fn read_order(tab: BrowserTab) -> Order {
-  said = sentence(tab).lower_ascii()
+pub fn read_order(tab: BrowserTab) -> Order { order_in(sentence(tab)) }
+
+// What the voice said last.
+pub fn last_heard() -> Text { heard().last() else panic("nothing has been said") }
+
+pub fn order_in(text: Str) -> Order {
+  said = text.lower_ascii().replace(",", "")
   words = said.words().list()
   numbers = ["one", "two", "three", "four", "five"]
   things = ["pipe", "plank", "ladder", "chain", "bucket", "brick", "cone", "bag"]
