@@ -40,13 +40,17 @@ view Plank(length: F64) {
   </g>
 }
 
+// It's low enough to leave a gap under the next in a stack, where touching rails make a grille.
 view Ladder(length: F64) {
-  <g transform="translate({-length / 2.0} 0)">
-    for rung in 0..(length / 14.0).to_int_clamped(0, 9) {
-      <rect x={8 + rung * 14} y="-14" width="4" height="12" fill="#eef1f4"/>
+  live rungs = (length / 12.0).to_int_clamped(1, 9)
+
+  <g stroke-width="0.9">
+    for rung in 0..@rungs {
+      <rect x={rung * 11 - @rungs * 11 / 2 + 4} y="-10" width="3" height="8" fill="#fff"/>
     }
-    <rect y="-16" width={length} height="4" rx="2" fill="#d8402f"/>
-    <rect y="-4" width={length} height="4" rx="2" fill="#d8402f"/>
+    for rail, y in [-11.5, -2.8] key rail {
+      <rect x={-length / 2.0} y={y} width={length} height="2.8" rx="1.4" fill="#d8402f"/>
+    }
   </g>
 }
 

@@ -4,12 +4,16 @@ import ./layout { Area, Point }
 
 // The room that a piece takes. A short piece has as much as a long one, since two short ones end
 // to end would look like one long one.
-pub data Slot { width: F64, height: F64 }
+// `stagger` is how far it lies off center, to the left and right in turn up a stack.
+pub data Slot { width: F64, height: F64, stagger: F64 = 0.0 }
 
 pub fn slot_of(piece: Piece) -> Slot {
   is_flat = piece.thing == :brick
+
+  // Ladders can be seen through, so in a straight stack they'd look like one grille.
+  stagger = if piece.thing == :ladder { 7.0 } else { 0.0 }
   match piece.size() {
-    :short | :long => Slot { width: 108.0, height: 18.0 }
+    :short | :long => Slot { width: 108.0, height: 18.0, stagger }
     :small => Slot { width: 34.0, height: if is_flat { 18.0 } else { 28.0 } }
     :big => Slot { width: 42.0, height: if is_flat { 28.0 } else { 44.0 } }
   }
@@ -30,7 +34,8 @@ pub fn arrange(pieces: [Piece], area: Area, headroom: F64) -> List<Point> {
   for index, row in rows {
     var x = area.center().x - width_of(row) / 2.0
     for slot in row {
-      feet.push(Point { x: x + slot.width / 2.0, y })
+      shift = if index % 2 == 0 { -slot.stagger } else { slot.stagger }
+      feet.push(Point { x: x + slot.width / 2.0 + shift, y })
       x += slot.width
     }
 
