@@ -54,3 +54,7 @@ progress::-moz-progress-bar { background: var(--hi-vis) }
 @media (max-width: 28rem) {
   header:has(.name) { gap: 0.4rem; padding-right: 0.25rem; font-size: 0.8rem }
 }
+
+@media (max-height: 33rem) and (orientation: landscape) {
+  header { height: 2.25rem }
+}

@@ -74,7 +74,7 @@ test "a fourth ear credit isn't news, and shows as three" {
 
 test "the longest praise fits its strip, and the strip fits the window" {
   tab = resume(learner.listening_to(longest, ladder_yard, 2))
-  (width, height) = each((1280, 720), (390, 800), (360, 640))
+  (width, height) = each((1280, 720), (390, 800), (360, 640), (800, 360))
   tab.resize(width, height)
   for _ in 0..3 { carry(tab, "short ladder", "in front of the scaffold") }
   tab.click("Check")

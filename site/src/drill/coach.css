@@ -92,3 +92,21 @@ ul { margin: 0; padding: 0; list-style: none }
 @media (max-width: 48rem) {
   .word-card { flex: 1 }
 }
+
+@media (max-height: 33rem) and (orientation: landscape) {
+  .coach {
+    flex-direction: column;
+    align-items: stretch;
+    justify-content: safe center;
+    gap: 0.5rem;
+    margin: 0 -3px;
+    padding: 3px;
+    overflow: auto;
+  }
+
+  .word-card { --picture-width: 3.9rem; flex: none }
+  .word-card strong { font-size: 1.05rem }
+  .hint { font-size: 0.95rem }
+  .praise strong { font-size: 1.05rem }
+  .praise :is(li, p) { font-size: 0.74rem }
+}

@@ -45,7 +45,7 @@ view Tip(has_blanks: Bool) {
     if has_blanks {
       <li>
         <span class="blank"><Icon name={icons.ear}/></span>
-        "Listen, or" <Icon name={icons.pointer}/>"tap to see it"
+        "Listen, or" <Icon name={icons.pointer}/>"tap it"
       </li>
     } else {
       <li><Icon name={icons.circle_help}/>"Tap a word for help"</li>

@@ -34,3 +34,24 @@ button.next { background: var(--right); color: #fff }
   button { height: 2.9rem; padding: 0 0.75rem }
   button.hi-vis { flex: 1; min-width: 0 }
 }
+
+/* On a phone that's held sideways, the strip is a column beside the yard. */
+@media (max-height: 33rem) and (orientation: landscape) {
+  .drill { grid-template: auto minmax(11rem, 1fr) / minmax(0, 1fr) 14rem }
+  .drill > :global(.sentence) { grid-column: 1 / -1 }
+
+  footer,
+  footer.done {
+    flex-direction: column;
+    align-items: stretch;
+    gap: 0.25rem;
+    height: 0;
+    min-height: 100%;
+    padding: 0.3rem 0.6rem 0.7rem;
+    border-left: 2px solid var(--ink);
+  }
+
+  .controls { flex-wrap: wrap; gap: 0.4rem }
+  button { flex: 1 1 auto; height: 2.5rem; padding: 0 0.5rem }
+  button.hi-vis { flex: 1 1 auto; min-width: 0; font-size: 1.1rem }
+}

@@ -87,3 +87,11 @@ h1 {
 }
 
 .listen > :global(svg) { width: 55%; height: 55% }
+
+@media (max-height: 33rem) and (orientation: landscape) {
+  .sentence { padding-block: 0.2rem }
+  .sentence > :global(.foreman) { width: 2.6rem }
+  .bubble { min-height: 0; padding-block: 0.1rem; border-radius: 14px }
+  h1 { font-size: 1.25rem }
+  .listen { width: 2.2rem; height: 2.2rem }
+}

@@ -1,9 +1,10 @@
 import test_tabs { BrowserTab, css }
+import ../art/boxes { Edges, measure }
 import ../drill/voice { Voice }
-import ../pages { Order, Silence, finish_scenes, read_order, resume, sentence, start }
+import ../pages { Order, Silence, carry, finish_scenes, read_order, resume, sentence, start }
 import ../rules/instruction { Instruction }
-import ../rules/learner
-import ../rules/samples { long_pipe, short_pipe, small_bucket }
+import ../rules/learner { Learner }
+import ../rules/samples { ladder_yard, long_pipe, longest, short_pipe, small_bucket }
 import ../rules/scene { Piece, Scene }
 import ../rules/words { Thing }
 
@@ -99,7 +100,7 @@ fn places_by(landmark: Str) -> List<Text> {
 test "every pile and patch is in the window, and a drag or a tap reaches it" {
   set_time_limit(2m)
   (tab, places) = open_yard(each(0..5))
-  (width, height) = each((1280, 720), (360, 640))
+  (width, height) = each((1280, 720), (360, 640), (800, 360))
   tab.resize(width, height)
   expect tab.count(css(".patch")) == places.size and tab.count(css(".pile")) == 4
   for box in tab.bounding_boxes(css(".chalk, .shelf")) {
@@ -125,4 +126,46 @@ test "every pile and patch is in the window, and a drag or a tap reaches it" {
   }
 
   expect tab.count(css(".pile .piece")) == 24
+}
+
+// Expects the page not to scroll, and each of these parts to be in the window and clear of the
+// rest.
+fn expect_to_fit_sideways(tab: BrowserTab, selectors: [Str]) {
+  window = Edges { left: 0.0, right: 800.0, top: 0.0, bottom: 360.0 }
+  expect measure(tab, ".app") == window and not tab.overflows_horizontally(css("html"))
+  parts = selectors.map(selector => measure(tab, selector))
+  for at, part in parts {
+    expect window.contains(part) and parts[..at].all(other => other.is_clear_of(part))
+  }
+}
+
+test "on a phone held sideways, all of a scene shows, and each pile can be dragged to each patch" {
+  set_time_limit(2m)
+  var worker = Learner(1)
+  while worker.round.exercise.focus != :landmark(:scaffold) {
+    learner.answer(edit worker, worker.round.instruction())
+    worker.apply(:next(worker.scene_number))
+  }
+
+  tab = resume(worker)
+  tab.resize(800, 360)
+  expect tab.is_visible("New word") and tab.count(css(".landmark")) == 2
+  expect_to_fit_sideways(tab, ["h1", ".chalk", ".shelf", ".word-picture", ".hint", ".hi-vis"])
+  expect measure(tab, ".stage").contains(measure(tab, ".chalk, .shelf, .pile .piece"))
+
+  stocked = worker.round.scene().stock.map(piece => "{piece.size().name} {piece.thing.name}")
+  for place in worker.round.scene().landmarks.flat_map(it => places_by(it.name)) {
+    for pile in stocked { tab.drag("Store: {pile}", place) }
+    expect tab.attribute(place, "aria-description") == stocked.join(", ")
+    tab.click("Clear")
+  }
+}
+
+test "so does a correction, with all three buttons" {
+  tab = resume(learner.facing(longest, ladder_yard))
+  tab.resize(800, 360)
+  for _ in 0..3 { carry(tab, "short ladder", "left of the scaffold") }
+  tab.click("Check")
+  expect tab.count(css(".controls button")) == 3
+  expect_to_fit_sideways(tab, ["h1", ".stage", ".asked", ".taken", ".controls"])
 }
