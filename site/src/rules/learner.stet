@@ -7,6 +7,7 @@ import ./scene { Placed, Spot }
 import ./words { Word, course }
 
 part proofs/credit
+part proofs/ears
 part proofs/hedges
 part proofs/turns
 
@@ -20,6 +21,15 @@ pub type Learner {
   // Each word of the instruction has a record, so no mistake or credit can go unrecorded.
   claim every word in course {
     if @round.instruction().has(word) { @progress.has_met(word) }
+  }
+  // Only a listener has blanks, and only for starred words that haven't been shown or answered.
+  // allow(slow-guard): a sentence has at most five blanks.
+  claim every word in @round.blanks {
+    @is_listening
+      and @progress.standing(word) == :learned
+      and not @round.explained.has(word)
+      and not @round.is_done
+      and @round.missed.is_empty()
   }
 
 pub Learner is Json
@@ -36,6 +46,10 @@ pub type Step =
   | set_listening(Bool)
   | check
   | next(seed: Int)
+
+spec fn Step.opens(self, word: Word) -> Bool {
+  self == :open_blank(word) or self == :explain(word) or self is :lose_sound | :set_listening(false)
+}
 
 pub fn Learner.new(seed: Int) -> Learner {
   var progress = Progress()
@@ -178,6 +192,51 @@ pub fn Learner.apply(edit self, step: Step) {
     if step == :explain(word) or not (old @round).can_earn(word) {
       @progress.record(word).credits == (old @progress).record(word).credits
         and (@scene_number != old @scene_number or not @round.can_earn(word))
+    }
+  }
+
+  // Only the switch turns listening on or off, and only the voice makes a scene count as spoken.
+  claim @is_listening == if step is :set_listening(is_on) { is_on } else { old @is_listening }
+  claim @round.is_spoken == (not moves_on and (old @round.is_spoken or step == :hear))
+
+  // A listener is dealt a blank for each starred word but a hinted one. It lasts until it's opened,
+  // or until the first answer, and doesn't come back.
+  claim every word: Word {
+    @round.blanks.has(word)
+      == if moves_on {
+        @is_listening
+          and @round.instruction().has(word)
+          and (old @progress).standing(word) == :learned
+          and not (word == @round.exercise.focus and @round.purpose == :hinted_review)
+      } else {
+        (old @round).blanks.has(word) and not step.opens(word) and not is_first_answer
+      }
+  }
+
+  // A word's ear credits are those of its credits since its last mistake that it earned as a blank,
+  // in a scene that had been spoken.
+  claim every word: Word {
+    (before, after) = ((old @progress).record(word), @progress.record(word))
+    was_by_ear = (old @round).blanks.has(word) and old @round.is_spoken
+    after.ear_credits
+      == if after.misses == before.misses {
+        before.ear_credits + Int(after.credits > before.credits and was_by_ear)
+      } else {
+        0
+      }
+  }
+
+  // No step gives a word both a credit and a mistake.
+  claim every word: Word {
+    (before, after) = ((old @progress).record(word), @progress.record(word))
+    after.credits == before.credits or after.misses == before.misses
+  }
+
+  // Blanks, sound and the switch have no say in the yard, in a word's record or in what can earn.
+  claim if step is :open_blank(_) | :hear | :lose_sound | :set_listening(_) {
+    @round.arrangement == old @round.arrangement and every word: Word {
+      @progress.record(word) == (old @progress).record(word)
+        and @round.can_earn(word) == (old @round).can_earn(word)
     }
   }
 

@@ -88,6 +88,8 @@ pub fn Progress.words_that_are(self, standing: Standing) -> List<Word> {
 pub fn Progress.learned_count(self) -> Int { @words_that_are(:learned).size }
 
 pub fn Progress.knows_by_ear(self, word: Word) -> Bool {
+  claim result == (@record(word).ear_credits >= 3)
+
   @record(word).ear_credits >= ear_credits_to_know
 }
 
@@ -105,6 +107,7 @@ pub fn Progress.credit(edit self, words: [Word], by_ear: [Word] = []) {
     @has_met(word) == old @has_met(word)
       and @record(word).credits == before.credits + gain
       and @record(word).streak == before.streak + gain
+      and @record(word).ear_credits == before.ear_credits + Int(gain == 1 and by_ear.has(word))
       and @record(word).misses == before.misses
       and @record(word).review == before.review
   }
@@ -178,6 +181,14 @@ pub fn Progress.next_focus(self, last: Word?, is_listening: Bool = false) -> Wor
     }
   }
 
+  // With every star and nothing owed, a listener gets a word that they don't know by ear, unless
+  // the only one is resting.
+  claim every word: Word {
+    if is_listening and @is_all_read() and word.is_scored() and word != last {
+      @knows_by_ear(word) or (result.is_scored() and not @knows_by_ear(result))
+    }
+  }
+
   // The course is in an order that lets each new word be asked about when its turn comes.
   claim if @is_teachable() { @can_ask_about(result) }
 
@@ -191,6 +202,11 @@ pub fn Progress.next_focus(self, last: Word?, is_listening: Bool = false) -> Wor
 
   rested = scored_words.filter(word => @has_met(word) and word != last)
 
+  prove every word: Word { scored_words.has(word) == word.is_scored() }
+  prove every word: Word {
+    rested.has(word) == (word.is_scored() and @has_met(word) and word != last)
+  }
+
   // Once every word has its star, a listener practices those that they don't yet know by ear.
   if is_listening and scored_words.all(word => @standing(word) == :learned) {
     if @least_practiced(rested.filter(word => not @knows_by_ear(word))) is some(word) {
@@ -201,7 +217,18 @@ pub fn Progress.next_focus(self, last: Word?, is_listening: Bool = false) -> Wor
   @least_practiced(rested) else course[0]
 }
 
+// Whether every word has been met, each that's scored has its star, and none is owed a scene.
+pub spec fn Progress.is_all_read(self) -> Bool {
+  every word: Word {
+    @has_met(word)
+      and @record(word).review is none
+      and (not word.is_scored() or @standing(word) == :learned)
+  }
+}
+
 fn Progress.least_practiced(self, words: [Word]) -> Word? {
+  claim if result is some(word) { words.has(word) } else { words.is_empty() }
+
   words.min_by(word => (@record(word).streak, @record(word).credits))
 }
 

@@ -76,7 +76,17 @@ pub fn deal(edit progress: Progress, last: Word?, seed: Int, is_listening: Bool)
     result.scene().is_decoy(result.instruction(), focus, decoy) == progress.can_tempt_with(decoy)
   }
 
+  // A listener has a blank for each starred word, except a hinted one.
+  claim every word: Word {
+    result.blanks.has(word)
+      == (is_listening
+        and result.instruction().has(word)
+        and (old progress).standing(word) == :learned
+        and not (word == focus and result.purpose == :hinted_review))
+  }
+
   claim result.arrangement.is_empty() and result.missed.is_empty() and not result.is_done
+  claim not result.is_spoken
 
   var rng = random.new(seed)
   exercise =
@@ -180,6 +190,25 @@ pub fn Round.check(edit self, edit progress: Progress) {
     }
   }
 
+  // No word both gains credit and has a mistake counted.
+  claim every word: Word {
+    (before, after) = ((old progress).record(word), progress.record(word))
+    after.credits == before.credits or after.misses == before.misses
+  }
+
+  // A word that gains credit gains an ear credit too if it's still a blank and has been spoken.
+  // A mistake takes them all.
+  claim every word: Word {
+    (before, after) = ((old progress).record(word), progress.record(word))
+    after.ear_credits
+      == if after.misses == before.misses {
+        before.ear_credits
+          + Int(after.credits > before.credits and (old @blanks).has(word) and old @is_spoken)
+      } else {
+        0
+      }
+  }
+
   // It marks what the judge finds, and keeps a list of every word that's been marked in the round.
   claim if not old @is_done {
     if is_right and old @missed.is_empty() {
@@ -218,6 +247,10 @@ pub fn Round.check(edit self, edit progress: Progress) {
       }
     }
   }
+
+  // A first answer opens every blank, and an empty yard isn't an answer.
+  claim if old @arrangement.is_empty() and old @missed.is_empty() { @missed.is_empty() }
+  claim if is_first { @blanks.is_empty() } else { @blanks == old @blanks }
 
   // A right answer moves on the scene's own word, if it's the first and doesn't mark that word.
   claim every word: Word {
@@ -268,8 +301,8 @@ pub fn Round.check(edit self, edit progress: Progress) {
     progress.advance_review(@exercise.focus, is_accepted and @earned.has(@exercise.focus))
   }
 
-  if is_first_answer { @open_blanks() }
   @note_mistakes(edit progress)
+  if is_first_answer { @open_blanks() }
 
   // The first word that's marked shows that the list isn't empty.
   prove @mistakes.is_empty() or @missed.has(@mistakes[0].word)

@@ -14,6 +14,10 @@ pub fn Learner.after_all(self, steps: [Step]) -> Learner {
     stays_barred(self, result, word) and stays_open(self, steps, result, word)
   }
 
+  claim every word: Word {
+    stays_unheard(self, steps, result, word) and stays_blank(self, steps, result, word)
+  }
+
   var later = self
   for at, step in steps {
     invariant later.scene_number >= @scene_number
@@ -21,6 +25,8 @@ pub fn Learner.after_all(self, steps: [Step]) -> Learner {
     // No step lets a word earn again, and only a check or a look stops it from earning.
     invariant every word: Word { stays_barred(self, later, word) }
     invariant every word: Word { stays_open(self, steps[..at], later, word) }
+    invariant every word: Word { stays_unheard(self, steps[..at], later, word) }
+    invariant every word: Word { stays_blank(self, steps[..at], later, word) }
 
     later.apply(step)
   }
