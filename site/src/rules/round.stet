@@ -303,6 +303,7 @@ pub fn Round.check(edit self, edit progress: Progress) {
 
   @note_mistakes(edit progress)
   if is_first_answer { @open_blanks() }
+  prove if is_first_answer { @blanks.is_empty() } else { @blanks == old @blanks }
 
   // The first word that's marked shows that the list isn't empty.
   prove @mistakes.is_empty() or @missed.has(@mistakes[0].word)

@@ -25,6 +25,8 @@ pub fn Learner.after_all(self, steps: [Step]) -> Learner {
     // No step lets a word earn again, and only a check or a look stops it from earning.
     invariant every word: Word { stays_barred(self, later, word) }
     invariant every word: Word { stays_open(self, steps[..at], later, word) }
+
+    // No step brings a blank back, and before a check, only a step that opens one takes it away.
     invariant every word: Word { stays_unheard(self, steps[..at], later, word) }
     invariant every word: Word { stays_blank(self, steps[..at], later, word) }
 

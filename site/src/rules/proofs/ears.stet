@@ -74,10 +74,7 @@ pub proof fn a_word_that_is_heard_earns(worker: Learner, seed: Int, word: Word, 
   claim checked.ear_credits(word) == worker.ear_credits(word) + Int(is_by_ear)
 
   prove ready.progress.record(word) == worker.progress.record(word)
-  prove ready.round.can_earn(word)
   prove dealt.round.can_earn(word)
-  prove dealt.round.blanks.has(word)
-    == (worker.is_listening and worker.progress.standing(word) == :learned)
   prove is_by_ear == (ready.round.blanks.has(word) and ready.round.is_spoken)
 }
 
