@@ -61,7 +61,7 @@ pub fn listening_to(instruction: Instruction, yard: Scene, ear_credits: Int) -> 
 }
 
 // The instruction as it's heard by someone who gets any number of its words wrong.
-fn misheard(round: Round, edit rng: Rng) -> Instruction {
+pub fn misheard(round: Round, edit rng: Rng) -> Instruction {
   var heard = round.instruction()
   for word in round.instruction().words() {
     decoy = rng.choice(scored_words.filter(it => round.scene().is_decoy(heard, word, it)))
