@@ -16,6 +16,8 @@ pub type Learner {
   pub readonly round: Round,
   pub readonly scene_number: Int = 1,
   pub readonly is_listening: Bool = true,
+  // The word that the office wants taught next.
+  pub readonly chosen: Word? = none,
 }
   claim @progress.is_teachable()
   // Each word of the instruction has a record, so no mistake or credit can go unrecorded.
@@ -31,6 +33,7 @@ pub type Learner {
       and not @round.is_done
       and @round.missed.is_empty()
   }
+  claim if @chosen is some(word) { word.is_scored() and not @progress.has_met(word) }
 
 pub Learner is Json
 
@@ -44,6 +47,8 @@ pub type Step =
   // The sound is muted, or the voice has failed.
   | lose_sound
   | set_listening(Bool)
+  // The office's choice of the next word. None is the usual order.
+  | choose(Word?)
   | check
   | next(seed: Int)
 
@@ -255,10 +260,15 @@ pub fn Learner.apply(edit self, step: Step) {
       if not is_on { @round.open_blanks() }
       @is_listening = is_on
     }
+    // The word may have come since the office's list was drawn.
+    :choose(some(word)) => if @progress.words_to_choose().has(word) { @chosen = word }
+    :choose(none) => @chosen = none
     :check => @round.check(edit @progress)
     :next(seed) => if @round.is_done {
-      @round = round.deal(edit @progress, @round.exercise.focus, seed, @is_listening)
+      @round =
+        round.deal(edit @progress, @round.exercise.focus, seed, @is_listening, chosen: @chosen)
       @scene_number += 1
+      if @chosen is some(word) and @progress.has_met(word) { @chosen = none }
     }
   }
 }

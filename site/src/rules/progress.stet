@@ -87,6 +87,11 @@ pub fn Progress.words_that_are(self, standing: Standing) -> List<Word> {
 
 pub fn Progress.learned_count(self) -> Int { @words_that_are(:learned).size }
 
+// The words that the office can choose from, in the course's order.
+pub fn Progress.words_to_choose(self) -> List<Word> {
+  scored_words.filter(word => not @has_met(word))
+}
+
 pub fn Progress.knows_by_ear(self, word: Word) -> Bool {
   claim result == (@record(word).ear_credits >= 3)
 
@@ -158,8 +163,14 @@ pub fn Progress.advance_review(edit self, word: Word, was_credited: Bool) {
 }
 
 // The word to build the next scene around. `last` is the one that the previous scene was built
-// around, which gets a rest unless it has just been misunderstood.
-pub fn Progress.next_focus(self, last: Word?, is_listening: Bool = false) -> Word {
+// around, which gets a rest unless it has just been misunderstood. `chosen` is a word that the
+// office wants brought in ahead of its turn.
+pub fn Progress.next_focus(
+  self,
+  last: Word?,
+  is_listening: Bool = false,
+  chosen: Word? = none,
+) -> Word {
   // A word that's owed a scene goes before all others, whatever its standing.
   claim every word: Word {
     if @record(word).review is some(review) and (review.shows_hint or word != last) {
@@ -196,6 +207,7 @@ pub fn Progress.next_focus(self, last: Word?, is_listening: Bool = false) -> Wor
   hinted = owed.filter(word => @record(word).review?.shows_hint == true)
   if next_in_turn(hinted, last) is some(word) { return word }
   if next_in_turn(owed.filter(word => word != last), last) is some(word) { return word }
+  if chosen is some(wanted) and @first_step_to(wanted) is some(word) { return word }
   if @is_ready_for_more() and course.find_where(word => not @has_met(word)) is some(position) {
     return course[position]
   }
@@ -215,6 +227,14 @@ pub fn Progress.next_focus(self, last: Word?, is_listening: Bool = false) -> Wor
   }
 
   @least_practiced(rested) else course[0]
+}
+
+// The word to bring in so that this one comes soonest. That's the word itself, unless nothing
+// that's been met could go with it in an instruction, which has room for only one new word.
+fn Progress.first_step_to(self, wanted: Word) -> Word? {
+  if @has_met(wanted) { return none }
+  if @can_ask_about(wanted) { return wanted }
+  course.first_where(word => word.makes_way_for(wanted) and @can_ask_about(word))
 }
 
 // Whether every word has been met, each that's scored has its star, and none is owed a scene.

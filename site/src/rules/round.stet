@@ -38,7 +38,13 @@ pub fn Round.instruction(self) -> Instruction { @exercise.instruction }
 pub fn Round.scene(self) -> Scene { @exercise.scene }
 
 // Starts the round that follows one about `last`. The learner then has met all of its words.
-pub fn deal(edit progress: Progress, last: Word?, seed: Int, is_listening: Bool) -> Round {
+pub fn deal(
+  edit progress: Progress,
+  last: Word?,
+  seed: Int,
+  is_listening: Bool,
+  chosen: Word? = none,
+) -> Round {
   claim never panics
   claim terminates
 
@@ -67,7 +73,7 @@ pub fn deal(edit progress: Progress, last: Word?, seed: Int, is_listening: Bool)
   // It's about the word whose turn it is, and has the very decoy that the word was taken for.
   claim if (old progress).is_teachable() {
     progress.is_teachable()
-      and focus == (old progress).next_focus(last, is_listening: is_listening)
+      and focus == (old progress).next_focus(last, is_listening: is_listening, chosen: chosen)
       and result.instruction().has(focus)
   }
 
@@ -89,8 +95,11 @@ pub fn deal(edit progress: Progress, last: Word?, seed: Int, is_listening: Bool)
   claim not result.is_spoken
 
   var rng = random.new(seed)
-  exercise =
-    compose.compose(progress, progress.next_focus(last, is_listening: is_listening), edit rng)
+  exercise = compose.compose(
+    progress,
+    progress.next_focus(last, is_listening: is_listening, chosen: chosen),
+    edit rng,
+  )
   purpose = purpose_of(exercise.focus, progress)
   if exercise.instruction.has(exercise.focus) { progress.meet(exercise.focus) }
   explained: List<Word> = if purpose is :new_word | :hinted_review { [exercise.focus] } else { [] }

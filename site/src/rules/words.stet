@@ -95,6 +95,16 @@ pub fn Word.can_be_taken_for(self, decoy: Word) -> Bool {
   @is_scored() and decoy != self and decoy.kind() == @kind()
 }
 
+// A size can't be asked for without a thing that comes in it, or a place without a landmark that
+// has room there.
+pub fn Word.makes_way_for(self, later: Word) -> Bool {
+  match (self, later) {
+    (:thing(thing), :size(size)) => thing.shape == size.shape
+    (:landmark(landmark), :relation(relation)) => has_room(landmark, relation)
+    else => false
+  }
+}
+
 pub fn Word.text(self) -> Text {
   match self {
     :number(number) => number.name
