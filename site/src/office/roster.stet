@@ -38,12 +38,13 @@ fn row_for(worker: Worker) -> Row {
 }
 
 const columns = [
-  data_table.column("name", "Name"),
+  data_table.column("name", "Name", cell_class: "wrap"),
   data_table.column("language", "Language"),
   data_table.column("scenes", "Scenes done", numeric: true),
   data_table.column("learned", "Words learned", numeric: true),
   data_table.column("known_by_ear", "Known by ear", numeric: true),
-  data_table.column("mixed_up", "Mixed up now"),
+  data_table.column("mixed_up", "Mixed up now", cell_class: "wrap"),
+  data_table.column("teach_next", "Teach next", has_data: false),
   data_table.column("is_listening", "Listening", searchable: false),
   data_table.actions_column("Remove"),
 ]
@@ -71,6 +72,7 @@ pub view Roster() {
           language={row.language}
           on.choose={crew.set_language(row.id, value)}
         />
+        "teach_next" => if crew.find(row.id) is some(worker) { <TeachNext worker={worker}/> }
         "is_listening" => <input
           type="checkbox"
           role="switch"
@@ -90,6 +92,21 @@ pub view Roster() {
     }
   </DataTable>
   <HardWords/>
+}
+
+view TeachNext(worker: Worker) {
+  live offered = worker.learner.progress.words_to_choose()
+
+  <select
+    aria-label="Teach next for {worker.name}"
+    value={worker.learner.chosen?.text() else ""}
+    on.change={crew.play(worker.id, :choose(@offered.first_where(word => word.text() == value)))}
+  >
+    <option value="">"Usual order"</option>
+    for word in @offered key word.text() {
+      <option value={word.text()}>{word.text()}</option>
+    }
+  </select>
 }
 
 fn remove(row: Row) {
