@@ -7,6 +7,7 @@ import ./pages {
 }
 import ./rules/learner
 import ./rules/samples { ladder_yard, longest }
+import ./rules/words { scored_words }
 
 with test_tabs, Voice = Talker {}
 
@@ -27,6 +28,8 @@ fn answer_right(tab: BrowserTab) {
 }
 
 fn praise(tab: BrowserTab) -> List<Text> { tab.texts(css(".praise li, .praise p")) }
+
+fn headline(tab: BrowserTab) -> Text { tab.texts(css(".praise strong")).join("|") }
 
 // The ear credits that My words shows for each starred word.
 fn ear_credits(tab: BrowserTab) -> Text {
@@ -70,6 +73,24 @@ test "a fourth ear credit isn't news, and shows as three" {
   tab.click("Check")
   expect praise(tab).size == 5 and praise(tab).all(line => line.ends_with(" ★ +1 by ear"))
   expect ear_credits(tab).starts_with("one 3 two 3 three 3 four 3")
+}
+
+test "a listener with every star knows every word only once the 27th is known by ear" {
+  var worker = learner.listening_to(longest, ladder_yard, 2)
+  learner.give_ear_credit(edit worker, scored_words.filter(word => word != :thing(:ladder)))
+  (is_heard, is_listening, known, said) = each(
+    (false, true, 26, "You can read every word!"),
+    (true, true, 27, "You know every word!"),
+    (false, false, 26, "You know every word!"),
+  )
+
+  if not is_heard { worker.apply(:open_blank(:thing(:ladder))) }
+  worker.apply(:set_listening(is_listening))
+  tab = resume(worker)
+  for _ in 0..3 { carry(tab, "short ladder", "in front of the scaffold") }
+  tab.click("Check")
+  expect tab.texts(css(".score, .ear-score")) == ["★ 27 / 27", "{known} known by ear"]
+  expect headline(tab) == said
 }
 
 test "the longest praise fits its strip, and the strip fits the window" {
@@ -226,8 +247,10 @@ test "a worker who was saved with every star comes to know them all by ear, just
     expect written(tab).replace("_ ", "") == "Put the _"
     carry_out(tab, order_in(last_heard()))
     if tab.texts(css(".ear-score")) == ["27 known by ear"] { break }
+    expect headline(tab) == "You can read every word!"
   }
 
+  expect headline(tab) == "You know every word!"
   expect totals(tab) == ["27 known by ear", "27 of 27 known by ear", "27"]
 }
 

@@ -79,10 +79,12 @@ view Praise(learner: Learner) {
     .map(word => word.text())
 
   <div class="praise">
-    if learner.progress.learned_count() == scored_words.size {
-      <strong><Icon name={icons.trophy}/>"You know every word!"</strong>
-    } else {
+    if learner.progress.learned_count() < scored_words.size {
       <strong><Icon name={icons.thumbs_up}/>"Good job!"</strong>
+    } else if learner.is_listening and learner.progress.known_by_ear_count() < scored_words.size {
+      <strong><Icon name={icons.book_open}/>"You can read every word!"</strong>
+    } else {
+      <strong><Icon name={icons.trophy}/>"You know every word!"</strong>
     }
     <ul>
       for word in learner.round.earned key word.text() {

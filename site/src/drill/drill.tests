@@ -173,7 +173,7 @@ test "someone who does just what each sentence says learns all 27 words, meeting
     for word in new_words { seen.add(word) }
 
     carry_out(tab, read_order(tab))
-    if tab.is_visible("You know every word!") { break }
+    if tab.is_visible("You can read every word!") { break }
     expect tab.is_visible("Good job!")
     tab.click("Next")
   }

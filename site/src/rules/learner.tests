@@ -37,6 +37,10 @@ pub fn give_star(edit learner: Learner, word: Word) {
   for _ in 0..3 { learner.progress.credit([word]) }
 }
 
+pub fn give_ear_credit(edit learner: Learner, words: [Word]) {
+  learner.progress.credit(words, by_ear: words)
+}
+
 // "Put _ short _ _ the _", for someone who also has stars for "bucket" and "truck". "Pipe" has two
 // ear credits, and the voice hasn't begun.
 pub fn listening() -> Learner {
