@@ -12,7 +12,9 @@ ul { margin: 0; padding: 0; list-style: none }
 .tips { display: flex; flex-wrap: wrap; gap: 0.3rem 2rem; color: var(--muted-foreground) }
 .tips li { display: flex; align-items: center; gap: 0.5rem; margin: 0 }
 
-/* This is a small copy of a blank in the sentence. */
+/* These are small copies of Listen's picture, and of a blank in the sentence. */
+.tips :global(.listen) { color: var(--primary-text); fill: currentColor }
+
 .blank {
   display: grid;
   place-items: center;

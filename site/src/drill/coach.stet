@@ -44,8 +44,8 @@ view Tip(has_blanks: Bool) {
     <li><Icon name={icons.hand}/>"Drag things into the yard"</li>
     if has_blanks {
       <li>
-        <span class="blank"><Icon name={icons.ear}/></span>
-        "Listen, or" <Icon name={icons.pointer}/>"tap it"
+        <Icon class="listen" name={icons.play}/>"Listen, or" <Icon name={icons.pointer}/>"tap"
+        <span class="blank"><Icon name={icons.ear}/><span class="sr-only">" a blank"</span></span>
       </li>
     } else {
       <li><Icon name={icons.circle_help}/>"Tap a word for help"</li>

@@ -58,7 +58,7 @@ h1 {
 .word.earned { background: #d3f0d9; color: var(--right) }
 .word.missed { background: #fde0db; color: var(--wrong); text-decoration: underline wavy 2px }
 
-/* A blank has the ear of the Listen button, and stands up like the drill's other buttons. */
+/* A blank has an ear, and stands up like the drill's other buttons. */
 .word.blank {
   display: inline-grid;
   place-items: center;
@@ -76,22 +76,29 @@ h1 {
 .word.blank:active { translate: 0 2px; box-shadow: 0 1px 0 var(--ink) }
 .blank > :global(svg) { width: 0.85em; height: 0.85em }
 
+/* Listen is dark and round, so that nobody who's after it taps a blank. */
 .listen {
+  --size: clamp(2.5rem, 5vw, 3rem);
   flex: none;
-  width: clamp(2.5rem, 5vw, 3.2rem);
-  height: clamp(2.5rem, 5vw, 3.2rem);
-  padding: 0;
-  border-radius: 50%;
-  background: #e1f2f8;
-  color: var(--primary-text);
+  gap: 0.35rem;
+  height: var(--size);
+  padding: 0 0.9rem 0 0.75rem;
+  border-radius: var(--size);
+  font-size: 1.05rem;
+  font-weight: 700;
 }
 
-.listen > :global(svg) { width: 55%; height: 55% }
+.listen > :global(svg) { width: 1.15rem; height: 1.15rem; fill: currentColor }
+
+@media (max-width: 48rem) {
+  .listen { width: var(--size); padding: 0 }
+  .listen span { display: none }
+}
 
 @media (max-height: 33rem) and (orientation: landscape) {
   .sentence { padding-block: 0.2rem }
   .sentence > :global(.foreman) { width: 2.6rem }
   .bubble { min-height: 0; padding-block: 0.1rem; border-radius: 14px }
   h1 { font-size: 1.25rem }
-  .listen { width: 2.2rem; height: 2.2rem }
+  .listen { --size: 2.2rem }
 }

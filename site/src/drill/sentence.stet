@@ -49,8 +49,8 @@ pub view Sentence(round: Round, on.look_up: Word, on.step: Step) {
           if @instruction.has_arrow_after(word) { " →" }
         }
       </h1>
-      <button class="listen" aria-label="Listen" on.click={@speaker.repeat()}>
-        <Icon name={icons.ear}/>
+      <button class="listen primary" aria-label="Listen" on.click={@speaker.repeat()}>
+        <Icon name={icons.play}/><span>"Listen"</span>
       </button>
     </div>
   </div>

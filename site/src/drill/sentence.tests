@@ -1,6 +1,8 @@
 import test_tabs { BrowserTab, css, open_tab }
+import ../art/boxes { measure }
 import ../pages { Talker, carry, heard, nth_word, resume, written }
 import ../rules/learner
+import ../rules/samples { ladder_yard, longest }
 import ../rules/words { scored_words }
 import ./voice { Voice }
 
@@ -35,6 +37,30 @@ test "blanks are all alike, to the eye and to a screen reader" {
   told = " {tab.name_of(css("h1"))} "
   expect told.starts_with(" Put Blank")
     and scored_words.all(it => not told.contains(" {it.text()} "))
+}
+
+// The outline that an element's icon is drawn with.
+fn picture(tab: BrowserTab, selector: Str) -> Text {
+  tab.attribute(css("{selector} > svg > path"), "d") else panic("it has no picture")
+}
+
+test "Listen has a picture of its own and its name where there's room, and the drill still fits" {
+  tab = resume(learner.listening_to(longest, ladder_yard, 0))
+  on_a_desk = picture(tab, "button.listen")
+  (width, height, label) = each((1280, 800, "Listen"), (390, 800, ""), (800, 360, "Listen"))
+  tab.resize(width, height)
+  expect written(tab) == "Put _ _ _ _ the _" and tab.texts(css("button.listen")) == [label]
+  expect picture(tab, "button.listen") == on_a_desk and tab.is_visible(css("button.listen > svg"))
+  expect on_a_desk != picture(tab, "h1 .blank:nth-of-type(2)")
+
+  // Muting changes Mute's picture, and writes out the sentence, which is then at its longest.
+  for _ in 0..2 {
+    expect on_a_desk != picture(tab, "[aria-label=Mute]")
+    expect measure(tab, "html, footer").bottom <= F64(height)
+    expect not tab.overflows_horizontally(css("html"))
+    expect measure(tab, "button.listen").is_clear_of(measure(tab, "h1 button"))
+    tab.click("Mute")
+  }
 }
 
 test "a tap writes a blank's word and says it, and only a second tap shows its meaning" {
