@@ -6,6 +6,7 @@ import ./round { Move, Round }
 import ./scene { Placed, Spot }
 import ./words { Word, course }
 
+part proofs/choices
 part proofs/credit
 part proofs/ears
 part proofs/hedges
@@ -243,6 +244,17 @@ pub fn Learner.apply(edit self, step: Step) {
       @progress.record(word) == (old @progress).record(word)
         and @round.can_earn(word) == (old @round).can_earn(word)
     }
+  }
+
+  // Choosing, changing or clearing a word changes nothing else.
+  claim if step is :choose(_) { identical(self, Learner { ..old self, chosen: @chosen }) }
+
+  // Any scored word that hasn't been met can be chosen. It stays so until the office changes it, or
+  // a scene brings it in.
+  claim @chosen == match step {
+    :choose(none) => none
+    :choose(some(word)) if word.is_scored() and not (old @progress).has_met(word) => some(word)
+    else => if moves_on and old @chosen == @round.exercise.focus { none } else { old @chosen }
   }
 
   prove every word: Word {

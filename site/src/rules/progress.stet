@@ -89,6 +89,11 @@ pub fn Progress.learned_count(self) -> Int { @words_that_are(:learned).size }
 
 // The words that the office can choose from, in the course's order.
 pub fn Progress.words_to_choose(self) -> List<Word> {
+  claim every word: Word {
+    result.has(word) == (word.is_scored() and not @has_met(word))
+  }
+
+  prove every word: Word { scored_words.has(word) == word.is_scored() }
   scored_words.filter(word => not @has_met(word))
 }
 
@@ -200,6 +205,23 @@ pub fn Progress.next_focus(
     }
   }
 
+  // When no scene is owed, a chosen word comes next if it can, whatever is still being learned.
+  // Otherwise a new word comes that makes way for it.
+  claim if chosen is some(wanted) and not @has_met(wanted) and not @owes_a_scene_after(last) {
+    if @can_ask_about(wanted) {
+      result == wanted
+    } else if wanted.is_scored() and Thing.all.any(thing => @has_met(:thing(thing))) {
+      not @has_met(result) and result.makes_way_for(wanted)
+    }
+  }
+
+  // With no word chosen, a new word is the earliest that hasn't been met.
+  claim every word: Word {
+    if chosen is none and not @has_met(result) and not @has_met(word) {
+      result.wait_after(none) <= word.wait_after(none)
+    }
+  }
+
   // The course is in an order that lets each new word be asked about when its turn comes.
   claim if @is_teachable() { @can_ask_about(result) }
 
@@ -235,6 +257,13 @@ fn Progress.first_step_to(self, wanted: Word) -> Word? {
   if @has_met(wanted) { return none }
   if @can_ask_about(wanted) { return wanted }
   course.first_where(word => word.makes_way_for(wanted) and @can_ask_about(word))
+}
+
+// Whether some word is owed a scene, and isn't resting.
+pub spec fn Progress.owes_a_scene_after(self, last: Word?) -> Bool {
+  any word: Word {
+    @record(word).review is some(review) and (review.shows_hint or word != last)
+  }
 }
 
 // Whether every word has been met, each that's scored has its star, and none is owed a scene.

@@ -18,6 +18,8 @@ pub fn Learner.after_all(self, steps: [Step]) -> Learner {
     stays_unheard(self, steps, result, word) and stays_blank(self, steps, result, word)
   }
 
+  claim stays_on_its_way(self, steps, result)
+
   var later = self
   for at, step in steps {
     invariant later.scene_number >= @scene_number
@@ -29,6 +31,10 @@ pub fn Learner.after_all(self, steps: [Step]) -> Learner {
     // No step brings a blank back, and before a check, only a step that opens one takes it away.
     invariant every word: Word { stays_unheard(self, steps[..at], later, word) }
     invariant every word: Word { stays_blank(self, steps[..at], later, word) }
+
+    // No step takes a mistake back, and without one, each new scene brings a chosen word nearer.
+    invariant every word: Word { later.misses(word) >= @misses(word) }
+    invariant stays_on_its_way(self, steps[..at], later)
 
     later.apply(step)
   }
