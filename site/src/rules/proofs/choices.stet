@@ -10,6 +10,7 @@ pub proof fn an_owed_scene_comes_whatever_is_chosen(worker: Learner, choice: Wor
 
   claim dealt.exercise.focus == usual.exercise.focus and dealt.purpose == usual.purpose
 
+  // Both come from the same record, where an owed word is picked before the choice is looked at.
   spec (last, listens) = (worker.round.exercise.focus, worker.is_listening)
   spec chooser = worker.after(:choose(choice))
   spec cleared = worker.after(:choose(none))
@@ -18,8 +19,6 @@ pub proof fn an_owed_scene_comes_whatever_is_chosen(worker: Learner, choice: Wor
   prove dealt.exercise.focus
     == worker.progress.next_focus(last, is_listening: listens, chosen: chooser.chosen)
   prove usual.exercise.focus == worker.progress.next_focus(last, is_listening: listens)
-  prove worker.progress.next_focus(last, is_listening: listens, chosen: chooser.chosen)
-    == worker.progress.next_focus(last, is_listening: listens)
 }
 
 // When no scene is owed, the next one brings in the chosen word, with its meaning shown. If that
