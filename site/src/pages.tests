@@ -55,11 +55,15 @@ pub fn start() -> BrowserTab {
   tab
 }
 
+// What's saved for that worker at this point.
+pub fn record_of(played: Learner) -> Text {
+  `{"id":"jomar","name":"Jomar","language":"Tagalog","learner":` + json.encode(played) + `}`
+}
+
 // Opens the drill for the same worker, saved at this point.
 pub fn resume(played: Learner) -> BrowserTab {
-  saved = `{"id":"jomar","name":"Jomar","language":"Tagalog","learner":` + json.encode(played) + `}`
   tab = open_tab("/")
-  tab.store_file("workers/jomar", saved.bytes)
+  tab.store_file("workers/jomar", record_of(played).bytes)
   tab.visit("/?screen=drill&worker=jomar")
   tab
 }

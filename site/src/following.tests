@@ -1,0 +1,62 @@
+// A tab that only follows another's play says nothing, and opens no blank.
+import test_tabs { BrowserTab, css, open_tab, wait }
+import ./drill/voice { Voice }
+import ./pages { Talker, carry_out, heard, last_heard, order_in, resume, written }
+import ./rules/learner { Learner }
+import ./rules/words { scored_words }
+
+with test_tabs, Voice = Talker {}
+
+// Someone who has just finished a scene, and has every star. Only "pipe" isn't known by ear, so
+// it's a blank in their next scene.
+fn about_to_hear_pipe() -> Learner {
+  var worker = learner.reader(1)
+  for _ in 0..3 {
+    learner.give_ear_credit(edit worker, scored_words.filter(word => word != :thing(:pipe)))
+  }
+
+  learner.answer(edit worker, worker.round.instruction())
+  worker
+}
+
+fn has_only_blanks(tab: BrowserTab) -> Bool { written(tab).replace("_ ", "") == "Put the _" }
+
+test "a forgotten tab doesn't say the next instruction, and its blanks earn ear credit" {
+  forgotten = resume(about_to_hear_pipe())
+  if each(false, true) { forgotten.hide() }
+  tab = open_tab(forgotten.address())
+  tab.click("Next")
+  wait(4s)
+  forgotten.show()
+  expect heard().size == 1 and last_heard().contains("pipe")
+  expect has_only_blanks(tab) and has_only_blanks(forgotten)
+
+  carry_out(tab, order_in(last_heard()))
+  expect tab.texts(css(".praise li")).has("pipe ★ +1 by ear")
+}
+
+test "Next speaks in whichever tab it's pressed, and so do Listen, a word and a reload" {
+  first = resume(about_to_hear_pipe())
+  second = open_tab(first.address())
+  second.click("Next")
+  carry_out(second, order_in(last_heard()))
+  first.click("Next")
+  wait(4s)
+  expect heard().size == 2 and has_only_blanks(second)
+
+  instruction = last_heard()
+  second.click("Listen")
+  second.click("the")
+  second.reload()
+  expect heard()[2..] == [instruction, "the", instruction]
+}
+
+test "a voice that fails in the tab where Next is pressed opens that scene's blanks in both" {
+  first = resume(about_to_hear_pipe())
+  second = open_tab(first.address())
+  second.click("Next")
+  carry_out(second, order_in(last_heard()))
+  Voice.first = :broken
+  first.click("Next")
+  expect written(first) == last_heard() and written(second) == last_heard()
+}
