@@ -1,7 +1,7 @@
 // A tab that only follows another's play says nothing, and opens no blank.
 import test_tabs { BrowserTab, css, open_tab, wait }
 import ./drill/voice { Voice }
-import ./pages { Talker, carry_out, heard, last_heard, order_in, resume, written }
+import ./pages { Stage, Talker, carry_out, heard, last_heard, order_in, record_of, resume, written }
 import ./rules/learner { Learner }
 import ./rules/words { scored_words }
 
@@ -59,4 +59,48 @@ test "a voice that fails in the tab where Next is pressed opens that scene's bla
   Voice.first = :broken
   first.click("Next")
   expect written(first) == last_heard() and written(second) == last_heard()
+}
+
+table Screen | query: Str {
+  drill      | "screen=drill&worker=jomar"
+  words      | "screen=words&worker=jomar"
+  office     | "screen=office"
+  gate       | "screen=gate"
+}
+
+// What may go on around a tab that nobody touches.
+type Happening = deal | hear | answer | mute(Bool) | hide | show | voice(Stage)
+type Happenings = List<Happening> where it.size <= 6
+
+// The test itself plays the other tab, so any call of the voice or change to the record is this
+// one's.
+test "a tab that's left alone says nothing and saves nothing, whatever is dealt elsewhere" (
+  screen: Screen,
+  stage: Stage,
+  happenings: Happenings,
+) {
+  set_time_limit(2m)
+  Voice.first = stage
+  var worker = about_to_hear_pipe()
+  tab = resume(worker)
+  tab.visit("/?{screen.query}")
+  for happening in [Happening.deal] + happenings {
+    match happening {
+      :deal => {
+        learner.answer(edit worker, worker.round.instruction())
+        worker.apply(:next(worker.scene_number))
+      }
+      :hear => worker.apply(:hear)
+      :answer => learner.answer(edit worker, worker.round.instruction())
+      :mute(is_muted) => tab.store(:local, "muted", "{is_muted}")
+      :hide => tab.hide()
+      :show => tab.show()
+      :voice(now) => Voice.stage = now
+    }
+
+    tab.store_file("workers/jomar", record_of(worker).bytes)
+    wait(4s)
+    expect tab.stored_file("workers/jomar")?.text() == record_of(worker)
+    expect heard().is_empty()
+  }
 }
