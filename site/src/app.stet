@@ -8,6 +8,7 @@ import ./drill/drill { Drill }
 import ./drill/voice { BrowserVoice, Voice }
 import ./gate { Gate }
 import ./office/office { Office }
+import ./rules/learner { Step }
 import ./rules/words { scored_words }
 import ./word_list { WordList }
 
@@ -35,8 +36,8 @@ view Page() {
       }
     </header>
     match (@screen, @learner) {
-      (:drill, some(found)) => <DrillFor worker={found}/>
-      (:words, some(found)) => <WordList worker={found}/>
+      (:drill | :words, some(found)) =>
+        <WorkerScreen key="{@screen.name} {found.id}" screen={@screen} worker={found}/>
       (:office, _) => <Office/>
       else => if @screen == :gate or not crew.is_loading { <Gate/> }
     }
@@ -46,13 +47,10 @@ view Page() {
 view WorkerBar(worker: Worker) {
   live learned = worker.learner.progress.learned_count()
 
-  // This covers muting on either of a worker's screens or in another tab, and a scene that's dealt
-  // or resumed while the sound is muted.
-  task open_blanks_when_muted {
-    run while voice.is_muted and not worker.learner.round.blanks.is_empty()
-    restart on worker.id, worker.learner.scene_number
-
-    crew.play(worker.id, :lose_sound)
+  // Mute opens the blanks even if it's pressed in a tab that was only following.
+  fn toggle_mute() {
+    voice.toggle_mute()
+    if has_muted_blanks(worker) { crew.play(worker.id, :lose_sound) }
   }
 
   <a class="name" href="?screen=gate" aria-label="Change worker">
@@ -69,17 +67,45 @@ view WorkerBar(worker: Worker) {
     class="plain"
     aria-label="Mute"
     aria-pressed={voice.is_muted}
-    on.click={voice.toggle_mute()}
+    on.click={toggle_mute()}
   >
     <Icon name={if voice.is_muted { icons.volume_x } else { icons.volume_2 }}/>
   </button>
 }
 
-view DrillFor(worker: Worker) {
-  <Drill
-    key="{worker.id} {worker.learner.scene_number}"
-    learner={worker.learner}
-    language={worker.language}
-    on.step={crew.play(worker.id, value)}
-  />
+fn has_muted_blanks(worker: Worker) -> Bool {
+  voice.is_muted and not worker.learner.round.blanks.is_empty()
+}
+
+// Give this a key that changes with the screen and the worker.
+view WorkerScreen(screen: Screen, worker: Worker) {
+  // The scene that this tab was opened on, or has last taken a step in. Any other was dealt by
+  // another tab, and this one mustn't say it or change it unasked.
+  var own_scene = worker.learner.scene_number
+  live is_following = worker.learner.scene_number != @own_scene
+
+  fn play(step: Step) {
+    crew.play(worker.id, step)
+    if crew.find(worker.id) is some(played) { @own_scene = played.learner.scene_number }
+  }
+
+  // This covers a scene that's dealt or resumed while the sound is muted, and muting in another tab.
+  task open_blanks_when_muted {
+    run while not @is_following and has_muted_blanks(worker)
+    restart on worker.learner.scene_number
+
+    play(:lose_sound)
+  }
+
+  if screen == :drill {
+    <Drill
+      key={worker.learner.scene_number}
+      learner={worker.learner}
+      language={worker.language}
+      is_following={@is_following}
+      on.step={play(value)}
+    />
+  } else {
+    <WordList worker={worker}/>
+  }
 }

@@ -1,7 +1,9 @@
 // A tab that only follows another's play says nothing, and opens no blank.
 import test_tabs { BrowserTab, css, open_tab, wait }
 import ./drill/voice { Voice }
-import ./pages { Stage, Talker, carry_out, heard, last_heard, order_in, record_of, resume, written }
+import ./pages {
+  Stage, Talker, carry, carry_out, heard, last_heard, order_in, record_of, resume, written,
+}
 import ./rules/learner { Learner }
 import ./rules/words { scored_words }
 
@@ -59,6 +61,23 @@ test "a voice that fails in the tab where Next is pressed opens that scene's bla
   Voice.first = :broken
   first.click("Next")
   expect written(first) == last_heard() and written(second) == last_heard()
+}
+
+test "Mute opens the blanks from a tab that was following, and so does playing there while muted" {
+  follower = resume(about_to_hear_pipe())
+  tab = open_tab(follower.address())
+  tab.click("Next")
+  tab.close()
+  if each(false, true) {
+    follower.click("Mute")
+  } else {
+    follower.store(:local, "muted", "true")
+    expect has_only_blanks(follower)
+    order = order_in(last_heard())
+    carry(follower, "{order.size} {order.thing}", order.place)
+  }
+
+  expect heard() == [written(follower)]
 }
 
 table Screen | query: Str {

@@ -20,8 +20,9 @@ task follow_window {
   }
 }
 
-// Give this a key that changes with each round.
-pub view Drill(learner: Learner, language: Str, on.step: Step) {
+// Give this a key that changes with each round. `is_following` is true while only other tabs have
+// played it.
+pub view Drill(learner: Learner, language: Str, is_following: Bool, on.step: Step) {
   var looked_up: Word? = none
 
   // The first scene shows how the drill works. After that, the answer is shown only on request.
@@ -39,7 +40,7 @@ pub view Drill(learner: Learner, language: Str, on.step: Step) {
   }
 
   <main class="drill">
-    <Sentence round={learner.round} on.look_up={look_up(value)} on.step={on.step(value)}/>
+    <Sentence round={learner.round} is_following={is_following} on.look_up={look_up(value)} on.step={on.step(value)}/>
     <div class="stage">
       <Yard
         round={learner.round}

@@ -7,11 +7,11 @@ import ../rules/round { Round }
 import ../rules/words { Word }
 import ./voice
 
-pub view Sentence(round: Round, on.look_up: Word, on.step: Step) {
+pub view Sentence(round: Round, is_following: Bool, on.look_up: Word, on.step: Step) {
   live instruction = round.instruction()
   live speaker = voice.speaker(
     @instruction.spoken(),
-    not round.is_done,
+    not round.is_done and not is_following,
     on.begin: if not round.is_spoken { report(:hear) },
     on.fail: report(:lose_sound),
   )
