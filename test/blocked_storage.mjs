@@ -10,6 +10,7 @@ const allowed = {}
 const blocked = { profile: { default_content_setting_values: { cookies: 2 } } }
 
 const warning = /What's saved on this device couldn't be read.*changes won't be kept/
+const unread = "couldn't be read"
 const nobody = "Nobody has started the drill on this device yet."
 const noMistakes = "No word has been misunderstood yet."
 
@@ -38,10 +39,31 @@ async function openTagalog(tab) {
   await tab.see("Tagalog: 29 of 29 hints")
 }
 
+// Runs `steps`, and expects none of the `untruths` to show at any moment, even while a page loads.
+function never(untruths, steps) {
+  function watch() {
+    window.shown = new Set()
+    new MutationObserver(() => shown.add(document.body?.textContent))
+      .observe(document, { subtree: true, childList: true, characterData: true })
+  }
+
+  return async tab => {
+    async function expectNoneShown() {
+      const shown = (await tab.until(() => [...window.shown ?? []])).join("\n")
+      assert.deepEqual(untruths.filter(untruth => shown.includes(untruth)), [])
+    }
+
+    await tab.send("Page.enable")
+    await tab.send("Page.addScriptToEvaluateOnNewDocument", { source: `(${watch})()` })
+    await steps({ ...tab, visit: address => expectNoneShown().then(() => tab.visit(address)) })
+    await expectNoneShown()
+  }
+}
+
 async function newDevice(tab) {
   await tab.visit("/?screen=office")
   await tab.see(nobody)
-  assert.doesNotMatch(await tab.see(noMistakes), warning)
+  await tab.see(noMistakes)
   await openTagalog(tab)
   await tab.field("one", "ISA")
   await tab.press("The drill")
@@ -54,9 +76,7 @@ async function whileBlocked(tab) {
   assert.match(await tab.see("Your name"), warning)
 
   await tab.visit("/?screen=office")
-  const office = await tab.see("couldn't be read")
-  assert.match(office, warning)
-  assert(!office.includes(nobody) && !office.includes(noMistakes), office)
+  assert.match(await tab.see(unread), warning)
   await openTagalog(tab)
   assert.match(await tab.see("Tagalog"), warning)
   await tab.field("one", "uno")
@@ -69,7 +89,7 @@ async function whileBlocked(tab) {
 
 async function afterwards(tab) {
   await tab.visit("/?screen=office")
-  assert.doesNotMatch(await tab.see("Jomar"), warning)
+  await tab.see("Jomar")
   const rows = await tab.until(() =>
     [...document.querySelectorAll("tbody tr")].map(row => [0, 2].map(at => row.cells[at].innerText)))
   assert.deepEqual(rows, [["Jomar", "6"]])
@@ -80,9 +100,9 @@ async function afterwards(tab) {
 serveSite()
 const device = mkdtempSync(join(tmpdir(), "site-words-"))
 try {
-  await withTab(device, allowed, newDevice)
-  await withTab(device, blocked, whileBlocked)
-  await withTab(device, allowed, afterwards)
+  await withTab(device, allowed, never([unread], newDevice))
+  await withTab(device, blocked, never([nobody, noMistakes, "saved as you type"], whileBlocked))
+  await withTab(device, allowed, never([unread, nobody], afterwards))
 } finally {
   rmSync(device, { recursive: true, force: true, maxRetries: 5 })
 }

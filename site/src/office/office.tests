@@ -1,6 +1,6 @@
-import test_tabs { BrowserTab, css, role }
+import test_tabs { BrowserTab, css, open_tab, role }
 import ../drill/voice { Voice }
-import ../pages { Silence, go_to_office, resume }
+import ../pages { Silence, go_to_office, record_of, resume }
 import ../rules/learner { Learner }
 
 with test_tabs, Voice = Silence {}
@@ -46,4 +46,27 @@ test "damage to anything that people have saved is reported, on either of the of
   tab.reload()
   tab.click(role(:tab, each("Workers", "Hints")))
   expect tab.count(css(".alert"), showing: "couldn't be read") == 1
+}
+
+type Saved = whole | cut_short | of_another_shape
+type Records = List<Saved> where it.size <= 3
+
+test "the office says that there's nobody, or no mistake, only if it has read every record" (
+  records: Records,
+) {
+  tab = open_tab("/?screen=office")
+  for id, saved in records {
+    whole = record_of(Learner(1)).replace("jomar", "{id}")
+    text: Text = match saved {
+      :whole => whole
+      :cut_short => whole.first_bytes(whole.size / 2)
+      :of_another_shape => "[]"
+    }
+
+    tab.store_file("workers/{id}", text.bytes)
+  }
+
+  tab.reload()
+  expect tab.is_visible("Nobody has started the drill on this device yet.") == records.is_empty()
+  expect tab.is_visible("No word has been misunderstood yet.") == records.all(it => it == :whole)
 }
