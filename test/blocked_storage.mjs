@@ -22,8 +22,10 @@ async function playSixScenes(tab, name) {
     await tab.see("Check")
     const order =
       await tab.until(() => !document.querySelector("h1 .blank") && document.querySelector("h1").innerText)
+    const thing = /pipe/i.test(order) ? "pipe" : "bucket"
+    const pile = await tab.until(it => document.querySelector(`.pile[aria-label$=${it}]`).ariaLabel, thing)
     for (let piece = /two/i.test(order) ? 2 : 1; piece > 0; piece--) {
-      await tab.press(/pipe/i.test(order) ? "Store: long pipe" : "Store: big bucket")
+      await tab.press(pile)
       await tab.press("on the mat")
     }
 

@@ -7,6 +7,7 @@ import ./crew { Worker }
 import ./hints/language_select { LanguageSelect }
 import ./names
 import ./rules/words { scored_words }
+import ./storage_warning { StorageWarning }
 
 pub view Gate() {
   <main class="gate">
@@ -17,6 +18,7 @@ pub view Gate() {
           "The foreman gives an order. You move the things. If you slip, you see which word it was."
         </p>
       </hgroup>
+      <StorageWarning/>
       if not crew.workers.is_empty() {
         <ul aria-label="Workers">
           for worker in crew.workers { <li><NameTag worker={worker}/></li> }

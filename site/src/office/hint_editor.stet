@@ -15,7 +15,8 @@ pub view HintEditor() {
 
   <p class="muted">
     "A worker sees a hint when a word is new, when they misunderstand it, and when they tap it. "
-    "Changes are saved as you type. No native speaker has checked the hints that came with the page."
+    if not crew.is_blocked { "Changes are saved as you type. " }
+    "No native speaker has checked the hints that came with the page."
   </p>
   <div class="tools">
     if @language is some(current) {

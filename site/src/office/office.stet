@@ -3,6 +3,7 @@ import widgets/dialog
 import widgets/tabs
 import widgets/toasts
 import ../crew
+import ../storage_warning { StorageWarning }
 import ./hint_editor { HintEditor }
 import ./roster { Roster }
 
@@ -19,6 +20,7 @@ pub view Office() {
       <h1>"Labor office"</h1>
       <p>"Everything here is kept in this browser, on this device."</p>
     </hgroup>
+    <StorageWarning/>
     <Damage/>
     <tabs.Tabs
       id="desks"

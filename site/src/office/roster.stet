@@ -62,7 +62,13 @@ pub view Roster() {
   <DataTable
     table={@table}
     label="Workers"
-    empty="Nobody has started the drill on this device yet."
+    empty={
+      if crew.has_every_worker {
+        "Nobody has started the drill on this device yet."
+      } else {
+        "The saved workers can't be shown."
+      }
+    }
   >
     view cell(row, field) {
       match field {
@@ -126,7 +132,15 @@ view HardWords() {
 
   <section>
     <h2>"Hardest words"</h2>
-    if @tallies.is_empty() { <p class="muted">"No word has been misunderstood yet."</p> }
+    if @tallies.is_empty() and not crew.is_loading {
+      <p class="muted">
+        if crew.has_every_worker {
+          "No word has been misunderstood yet."
+        } else {
+          "There may be mistakes in what's saved that can't be shown."
+        }
+      </p>
+    }
     <ol>
       for rank, tally in @tallies if rank < hard_words_shown key tally.word.text() {
         <li>
