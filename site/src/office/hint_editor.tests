@@ -132,3 +132,25 @@ test "a file that can't be used, wholly or in part, is explained" {
   open_sheet(tab, contents)
   expect tab.has_text(css(".toast"), complaint) and tab.is_visible("Arabic: 29 of 29 hints")
 }
+
+test "a sheet with a shifted row is refused by its word, with no question and no change" {
+  tab = open_tab("/")
+  open_editor(tab)
+  tab.type("Language", "Tagalog")
+  header = each("word,French,Tagalog", "word,French,Tagalog,")
+  open_sheet(tab, "{header}\npipe,tuyau,TUBO\nladder,échelle, escabeau,hagdan\n".bytes)
+  expect not tab.is_visible("Replace") and tab.has_text(css(".toast"), "“ladder”")
+  expect not tab.texts(css("option")).has("French") and tab.value("pipe") == "tubo"
+}
+
+test "a quoted comma, blank cells at the end and a short row are all read" {
+  tab = open_tab("/")
+  open_editor(tab)
+  text = "word,French,Spanish\nladder,\"échelle, escabeau\",escalera,,\npipe,tuyau\n"
+  open_sheet(tab, text.bytes)
+  expect tab.is_visible("Read 3 hints.")
+  tab.type("Language", "French")
+  expect tab.value("ladder") == "échelle, escabeau" and tab.value("pipe") == "tuyau"
+  tab.type("Language", "Spanish")
+  expect tab.value("ladder") == "escalera" and tab.value("pipe") == ""
+}
