@@ -27,6 +27,9 @@ pub data Merged { hint_count: Int = 0, unknown_words: List<Text> = [] }
 
 // Copies the sheet's hints into the book. An empty cell leaves the book's own hint as it is.
 pub fn merge(edit book: Phrasebook, text: Str) -> Merged {
+  // A refused sheet changes no hint or language.
+  claim if fails { identical(book, old book) }
+
   rows = csv.rows(text, csv.guess_separator(text)) catch _ { fail NotAHintSheet {} }
   header = rows.first() else fail NotAHintSheet {}
   if header.size < 2 or unicode.name_key(header[0]) != "word" { fail NotAHintSheet {} }

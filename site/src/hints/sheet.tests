@@ -1,3 +1,5 @@
+import json
+
 test "the starter has a hint for every word, in six languages" {
   book = starter()
   expect book.languages() == ["Arabic", "Bengali", "Hindi", "Nepali", "Tagalog", "Urdu"]
@@ -37,4 +39,71 @@ test "some other file is refused, and changes nothing" {
   text = each("", "name,wage\npipe,9\n", "word\npipe\n", "word,Urdu\npipe,\"x")
   expect merge(edit book, text) fails NotAHintSheet {}
   expect book == starter()
+}
+
+// A cell as it's typed in a comma-separated file, and the hints that it makes.
+table Cell | typed: Str | hints: List<Text> {
+  empty    | ""         | [""]
+  blank    | " "        | [""]
+  plain    | "a"        | ["a"]
+  quoted   | `"b,c"`    | ["b,c"]
+  unquoted | "d,e"      | ["d", "e"]
+}
+
+table Subject | text: Str | word: Word? {
+  pipe        | "Pipe"    | some(Word.thing(:pipe))
+  ladder      | "ladder"  | some(Word.thing(:ladder))
+  hammer      | "hammer"  | none
+}
+
+table Dialect | separator: Str {
+  comma       | ","
+  semicolon   | ";"
+  tab         | "\t"
+}
+
+type Cells = List<Cell> where it.size <= 4
+type Rows = List<(Subject, Cells)> where it.size <= 4
+type BlankHeadings = Int where 0 <= it <= 2
+
+test "a sheet is refused whole if a word has text that no language heads, and otherwise read" (
+  rows: Rows,
+  blank_headings: BlankHeadings,
+  dialect: Dialect,
+) {
+  var text = "word,French,Tagalog" + ", ".repeat(blank_headings) + "\n"
+  var expected = starter(), overlong = List<Word>()
+  for (subject, cells) in rows {
+    text.add(subject.text + cells.map(cell => ",{cell.typed}").join("") + "\n")
+    word = subject.word else continue
+    for column, hint in cells.flat_map(cell => cell.hints) {
+      if hint.is_empty() { continue }
+      if ["French", "Tagalog"].get(column) is some(language) {
+        _ = expected.add_language(language)
+        expected.set_hint(language, word, hint.replace(",", dialect.separator))
+      } else {
+        overlong.push(word)
+      }
+    }
+  }
+
+  var book = starter()
+  _ = merge(edit book, text.replace(",", dialect.separator)) catch _ {
+    expect not overlong.is_empty() and book == starter()
+    return
+  }
+
+  expect overlong.is_empty() and book == expected
+}
+
+test "a sheet that the page saved is read, here or on a new device, whatever its languages' names" (
+  name: Text,
+) {
+  // The page once let a language have a name that doesn't show, which then heads the last column.
+  language = each("Z{name}", "\u{200f}")
+  saved = `{"hints":{"Urdu":{"bag":"x"},` + json.encode(language) + `:{"bag":"y"}}}`
+  book = json.decode<Phrasebook>(saved)
+  var other = Phrasebook()
+  _ = merge(edit other, write(book))
+  expect other.hint("Urdu", :thing(:bag)) == "x" and replacements(book, write(book)).is_empty()
 }
