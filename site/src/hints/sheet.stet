@@ -22,6 +22,9 @@ pub fn write(book: Phrasebook) -> Text {
 
 pub data NotAHintSheet {}
 
+// This word's row has text past the last language, so its hints may be under the wrong ones.
+pub data ShiftedRow { word: Word }
+
 // `unknown_words` are those in the sheet that the drill doesn't teach.
 pub data Merged { hint_count: Int = 0, unknown_words: List<Text> = [] }
 
@@ -33,11 +36,12 @@ pub fn merge(edit book: Phrasebook, text: Str) -> Merged {
   rows = csv.rows(text, csv.guess_separator(text)) catch _ { fail NotAHintSheet {} }
   header = rows.first() else fail NotAHintSheet {}
   if header.size < 2 or unicode.name_key(header[0]) != "word" { fail NotAHintSheet {} }
+  if first_shifted_word(header, rows[1..]) is some(word) { fail ShiftedRow { word } }
 
   var merged = Merged {}
   for row in rows[1..] {
-    english = unicode.name_key(row.first() else "")
-    word = course.first_where(it => it.text() == english) else {
+    english = english_of(row)
+    word = find_word(english) else {
       if not english.is_empty() { merged.unknown_words.push(english) }
       continue
     }
@@ -52,6 +56,25 @@ pub fn merge(edit book: Phrasebook, text: Str) -> Merged {
   }
 
   merged
+}
+
+fn english_of(row: [Text]) -> Text { unicode.name_key(row.first() else "") }
+
+fn find_word(english: Str) -> Word? { course.first_where(word => word.text() == english) }
+
+fn first_shifted_word(header: [Text], rows: [List<Text>]) -> Word? {
+  // The page's own sheets have every word, and may have a saved language whose name doesn't show.
+  has_every_word = rows.size == course.size
+  last = try header.find_last_where(name => {
+    not names.is_blank(name) or (has_every_word and not unicode.trim(name).is_empty())
+  })
+
+  // With no language at all, no hint can go to the wrong one.
+  if last == 0 { return none }
+  rows
+    .filter(row => row.size > last and row[last + 1..].any(cell => not names.is_blank(cell)))
+    .filter_map(row => find_word(english_of(row)))
+    .first()
 }
 
 pub data Replacement { language: Text, word: Word, before: Text, after: Text }

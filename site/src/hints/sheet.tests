@@ -41,6 +41,16 @@ test "some other file is refused, and changes nothing" {
   expect book == starter()
 }
 
+test "a last heading that doesn't show is no language, and so doesn't hide a shifted row" {
+  text = "word,French,Tagalog,\u{200b}\npipe,tuyau\nladder,échelle, escabeau,hagdan\n"
+  expect replacements(starter(), text) fails ShiftedRow { word: :thing(:ladder) }
+}
+
+test "a saved sheet that's been edited by hand is refused for a shifted row too" {
+  text = write(starter()).replace("hagdan", "hagdan, akyatan")
+  expect replacements(starter(), text) fails ShiftedRow { word: :thing(:ladder) }
+}
+
 // A cell as it's typed in a comma-separated file, and the hints that it makes.
 table Cell | typed: Str | hints: List<Text> {
   empty    | ""         | [""]
@@ -88,8 +98,8 @@ test "a sheet is refused whole if a word has text that no language heads, and ot
   }
 
   var book = starter()
-  _ = merge(edit book, text.replace(",", dialect.separator)) catch _ {
-    expect not overlong.is_empty() and book == starter()
+  _ = merge(edit book, text.replace(",", dialect.separator)) catch ShiftedRow(refused) {
+    expect refused.word == overlong.first() and book == starter()
     return
   }
 

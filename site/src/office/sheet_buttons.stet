@@ -5,7 +5,7 @@ import uploads
 import widgets/dialog
 import widgets/toasts
 import ../crew
-import ../hints/sheet { Merged, Replacement }
+import ../hints/sheet { Merged, NotAHintSheet, Replacement, ShiftedRow }
 
 pub view SheetButtons() {
   <div class="row end">
@@ -31,11 +31,14 @@ action open_sheet(file: File) {
   merged = {
     if not await may_replace(sheet.replacements(crew.hints, text)) { return }
     crew.merge_sheet(text)
-  } catch _ {
-    return toasts.show(
-      "That isn't a sheet of hints. Save one from here to see how it's laid out.",
-      kind: :error,
-    )
+  } catch refusal {
+    reason: Text = match refusal {
+      NotAHintSheet(_) => "That isn't a sheet of hints. Save one from here to see how it's laid out."
+      ShiftedRow(row) => "No hints were read, since the row for “{row.word.text()}” has text to the "
+        + "right of the last language. A hint with a comma in it needs quotation marks around it."
+    }
+
+    return toasts.show(reason, kind: :error)
   }
 
   toasts.show(
