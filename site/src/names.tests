@@ -3,7 +3,7 @@ import json
 import test_tabs { BrowserTab, css, open_tab, role }
 import ./drill/voice { Voice }
 import ./hints/sheet
-import ./pages { Silence, enroll, open_hints }
+import ./pages { Silence, enroll, open_hints, open_sheet, record_of }
 import ./rules/learner { Learner }
 
 // The zero-width characters, and then the direction marks.
@@ -96,5 +96,69 @@ test "languages that were saved with names that look alike, or blank, each keep 
   for at, language in saved {
     tab.type("Language", language)
     expect tab.value("bag") == "{at}"
+  }
+}
+
+test "a taken name is refused with other spaces inside it, but not with none"
+    with test_tabs, Voice = Silence {} {
+  tab = open_tab("/")
+  enroll(tab, "Ali Khan", "")
+  tab.click("Change worker")
+  for gap in ["  ", "\u{a0}", "\u{3000}", " \u{200b} "] {
+    enroll(tab, "Ali{gap}Khan", "")
+    expect tab.is_visible("Start") and tab.has_text(role(:alert), "That name is here already.")
+  }
+
+  typed = each("AliKhan", "Ali \u{a0}Raza")
+  enroll(tab, typed, "")
+  tab.click("Change worker")
+  expect tab.count(css("li a")) == 2 and tab.count(css("li a[aria-label='{typed}']")) == 1
+}
+
+const tamil = "Sri Lankan Tamil"
+const spaced_tamil = "Sri  Lankan Tamil"
+
+test "a language that's typed or heads a column with other spaces is the one that's there"
+    with test_tabs, Voice = Silence {} {
+  tab = open_hints()
+  for name in [tamil, spaced_tamil] {
+    tab.type("New language", name)
+    tab.click("Add")
+    expect tab.count(css("option")) == 7 and tab.value("Language") == tamil
+  }
+
+  open_sheet(tab, "word,{spaced_tamil}\npipe,குழாய்\n".bytes)
+  expect tab.count(css("option")) == 7 and tab.value("pipe") == "குழாய்"
+}
+
+test "workers who were saved with names that differ only in their spaces keep their own stars"
+    with test_tabs, Voice = Silence {} {
+  tab = open_tab("/")
+  saved = [("Ali Khan", learner.listening()), ("Ali  Khan", learner.reader(1))]
+  for id, (name, played) in saved {
+    record = record_of(played).replace("jomar", "{id}").replace("Jomar", name)
+    tab.store_file("workers/{id}", record.bytes)
+  }
+
+  tab.reload()
+  for id, score in ["★ 6 / 27", "★ 27 / 27"] {
+    tab.click(css("li a[href$='worker={id}']"))
+    expect tab.texts(css(".score")) == [score]
+    tab.click("Change worker")
+  }
+}
+
+test "such languages keep their own hints, even through a spreadsheet"
+    with test_tabs, Voice = Silence {} {
+  tab = open_hints()
+  columns = [`"` + tamil + `":{"pipe":"0"}`, `"` + spaced_tamil + `":{"pipe":"1"}`]
+  tab.store(:local, "hints", `{"hints":{` + columns.join(",") + `}}`)
+  tab.click("Save as a spreadsheet")
+  open_sheet(tab, tab.downloads()[0].body)
+  expect tab.is_visible("Read 2 hints.") and tab.count(css("option")) == 2
+  for at, language in [tamil, spaced_tamil] {
+    tab.store_file("workers/jomar", record_of(Learner(1)).replace("Tagalog", language).bytes)
+    tab.visit("/?screen=drill&worker=jomar")
+    expect tab.texts(css(".hint")) == ["{at}"]
   }
 }

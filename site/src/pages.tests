@@ -75,6 +75,11 @@ pub fn open_hints() -> BrowserTab {
   tab
 }
 
+pub fn open_sheet(tab: BrowserTab, contents: [u8]) {
+  tab.add_file("hints.csv", "text/csv", contents)
+  tab.type(css("input[type=file]"), "hints.csv")
+}
+
 pub fn go_to_office(tab: BrowserTab) {
   tab.click("Site Words by Doing")
   tab.click("Office")

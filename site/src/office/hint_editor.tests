@@ -1,16 +1,11 @@
 import test_tabs { BrowserTab, css, open_tab, role }
-import ../pages { enroll, go_to_office, start }
+import ../pages { enroll, go_to_office, open_sheet, start }
 
 with test_tabs
 
 fn open_editor(tab: BrowserTab) {
   go_to_office(tab)
   tab.click(role(:tab, "Hints"))
-}
-
-fn open_sheet(tab: BrowserTab, contents: [u8]) {
-  tab.add_file("hints.csv", "text/csv", contents)
-  tab.type(css("input[type=file]"), "hints.csv")
 }
 
 test "a hint that the office enters in a new language reaches a worker who speaks it" {
