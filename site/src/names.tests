@@ -162,3 +162,39 @@ test "such languages keep their own hints, even through a spreadsheet"
     expect tab.texts(css(".hint")) == ["{at}"]
   }
 }
+
+// Every character that Unicode calls white space.
+const spaces = [
+  "\t", "\n", "\u{b}", "\u{c}", "\r", " ", "\u{85}", "\u{a0}", "\u{1680}", "\u{2000}", "\u{2001}",
+  "\u{2002}", "\u{2003}", "\u{2004}", "\u{2005}", "\u{2006}", "\u{2007}", "\u{2008}", "\u{2009}",
+  "\u{200a}", "\u{2028}", "\u{2029}", "\u{202f}", "\u{205f}", "\u{3000}",
+]
+
+type Mark = space(u8) | unseen(u8)
+
+// What comes before, between and after the three parts of a name.
+data Gaps { before: List<Mark>, first: List<Mark>, second: List<Mark>, after: List<Mark> }
+
+fn typed(gap: [Mark]) -> Text {
+  gap
+    .map(mark => match mark {
+      :space(at) => spaces[Int(at) % spaces.size]
+      :unseen(at) => invisibles[Int(at) % invisibles.size]
+    })
+    .join("")
+}
+
+fn Gaps.name(self) -> Text {
+  "{typed(@before)}Ali{typed(@first)}Raza{typed(@second)}Khan{typed(@after)}"
+}
+
+fn Gaps.breaks(self) -> List<Bool> {
+  [@first, @second].map(gap => gap.any(mark => mark is :space(_)))
+}
+
+test "two names are alike just when they break into the same words, whatever fills the gaps" (
+  one: Gaps,
+  other: Gaps,
+) {
+  expect are_alike(one.name(), other.name()) == (one.breaks() == other.breaks())
+}
