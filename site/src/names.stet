@@ -1,11 +1,17 @@
 // Names of workers and languages are compared by what shows of them.
 import unicode
 
-// Zero-width characters and direction marks go first, since they may hide spaces from the trim.
+// Any run of spaces counts as one. Zero-width characters and direction marks go first, since they
+// may break up a run, or hide spaces from the trim.
 fn key_of(name: Str) -> Text {
   var shown = ""
   for character in name.chars {
-    if not unicode.is_default_ignorable(character) { shown.push_char(character) }
+    if unicode.is_default_ignorable(character) { continue }
+    if not character.is_space() {
+      shown.push_char(character)
+    } else if not shown.ends_with(" ") {
+      shown.push(' ')
+    }
   }
 
   unicode.name_key(shown)
