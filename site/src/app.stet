@@ -36,8 +36,11 @@ view Page() {
       }
     </header>
     match (@screen, @learner) {
-      (:drill | :words, some(found)) =>
-        <WorkerScreen key="{@screen.name} {found.id}" screen={@screen} worker={found}/>
+      (:drill | :words, some(found)) => <WorkerScreen
+        key="{@screen.name} {found.id}"
+        screen={@screen}
+        worker={found}
+      />
       (:office, _) => <Office/>
       else => if @screen == :gate or not crew.is_loading { <Gate/> }
     }
@@ -63,12 +66,7 @@ view WorkerBar(worker: Worker) {
     <span class="sr-only">" known by ear"</span>
   </span>
   <a href="?screen=words&worker={worker.id}"><Icon name={icons.building}/>"My words"</a>
-  <button
-    class="plain"
-    aria-label="Mute"
-    aria-pressed={voice.is_muted}
-    on.click={toggle_mute()}
-  >
+  <button class="plain" aria-label="Mute" aria-pressed={voice.is_muted} on.click={toggle_mute()}>
     <Icon name={if voice.is_muted { icons.volume_x } else { icons.volume_2 }}/>
   </button>
 }
@@ -89,7 +87,7 @@ view WorkerScreen(screen: Screen, worker: Worker) {
     if crew.find(worker.id) is some(played) { @own_scene = played.learner.scene_number }
   }
 
-  // This covers a scene that's dealt or resumed while the sound is muted, and muting in another tab.
+  // This covers a scene that's dealt or resumed while muted, and muting in another tab.
   task open_blanks_when_muted {
     run while not @is_following and has_muted_blanks(worker)
     restart on worker.learner.scene_number

@@ -18,6 +18,7 @@ live saved_hints = storage.slot("hints", sheet.starter())
 pub live is_loading = @saved_workers.is_loading
 pub live workers = @saved_workers.all.values().sorted_by(worker => unicode.name_key(worker.name))
 pub live unreadable_count = @saved_workers.unreadable.size
+
 // A browser's block on saving covers the hints too, though only the workers' records can tell.
 pub live is_blocked = @saved_workers.is_unavailable
 pub live has_every_worker = not @is_loading and not @is_blocked and @unreadable_count == 0

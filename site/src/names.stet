@@ -4,14 +4,15 @@ import unicode
 // Any run of spaces counts as one. Zero-width characters and direction marks go first, since they
 // may break up a run, or hide spaces from the trim.
 fn key_of(name: Str) -> Text {
-  var shown = ""
+  var shown = "", follows_space = false
   for character in name.chars {
     if unicode.is_default_ignorable(character) { continue }
-    if not character.is_space() {
-      shown.push_char(character)
-    } else if not shown.ends_with(" ") {
-      shown.push(' ')
+    is_space = character.is_space()
+    if not (is_space and follows_space) {
+      shown.push_char(if is_space { ' ' } else { character })
     }
+
+    follows_space = is_space
   }
 
   unicode.name_key(shown)

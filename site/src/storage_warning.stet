@@ -1,4 +1,4 @@
-// Says so if the browser won't let the page use what's saved, which would otherwise seem to be gone.
+// The warning that the browser blocks saving. Without it, what's saved would seem to be gone.
 import ./crew
 
 pub view StorageWarning() {

@@ -40,7 +40,12 @@ pub view Drill(learner: Learner, language: Str, is_following: Bool, on.step: Ste
   }
 
   <main class="drill">
-    <Sentence round={learner.round} is_following={is_following} on.look_up={look_up(value)} on.step={on.step(value)}/>
+    <Sentence
+      round={learner.round}
+      is_following={is_following}
+      on.look_up={look_up(value)}
+      on.step={on.step(value)}
+    />
     <div class="stage">
       <Yard
         round={learner.round}

@@ -33,9 +33,11 @@ action open_sheet(file: File) {
     crew.merge_sheet(text)
   } catch refusal {
     reason: Text = match refusal {
-      NotAHintSheet(_) => "That isn't a sheet of hints. Save one from here to see how it's laid out."
-      ShiftedRow(row) => "No hints were read, since the row for “{row.word.text()}” has text to the "
-        + "right of the last language. A hint with a comma in it needs quotation marks around it."
+      NotAHintSheet(_) =>
+        "That isn't a sheet of hints. Save one from here to see how it's laid out."
+      ShiftedRow(row) =>
+        "No hints were read, since the row for “{row.word.text()}” has text to the "
+          + "right of the last language. A hint with a comma in it needs quotation marks around it."
     }
 
     return toasts.show(reason, kind: :error)
