@@ -13,17 +13,39 @@ pub fn by_keys(edit hand: Hand, move: Move, index: Int, under: Grip?) -> List<Mo
   made([first, second])
 }
 
-pub fn by_taps(edit hand: Hand, move: Move, index: Int, under: Grip?, at: Point) -> List<Move> {
+// A press at `start` that passes through `path` and is let go. The browser may not follow it with a
+// click, if a finger has slipped or rested.
+pub data Stroke { start: Point, path: List<Point>, ends_in_click: Bool }
+
+spec fn Stroke.stays_near(self) -> Bool {
+  every point in @path {
+    (across, down) = (point.x - @start.x, point.y - @start.y)
+    across * across + down * down <= 144.0
+  }
+}
+
+pub fn by_taps(
+  edit hand: Hand,
+  move: Move,
+  index: Int,
+  under: Grip?,
+  first: Stroke,
+  second: Stroke,
+) -> List<Move> {
   proved require hand.is_free() and move.from != move.to
+  proved require first.stays_near() and second.stays_near()
   claim result == [move] and hand.is_free()
 
-  hand.press_on(grip_for(move, index), 1, at)
-  first_lift = hand.release(1, target_of(move.from))
-  first = hand.tap(target_of(move.from), grip_for(move, index), true)
-  hand.press_on(under, 2, at)
-  second_lift = hand.release(2, target_of(move.to))
-  second = hand.tap(target_of(move.to), under, true)
-  made([first_lift, first, second_lift, second])
+  (a, b) = tap_at(edit hand, target_of(move.from), grip_for(move, index), first)
+  (c, d) = tap_at(edit hand, target_of(move.to), under, second)
+  made([a, b, c, d])
+}
+
+fn tap_at(edit hand: Hand, target: Target, grip: Grip?, stroke: Stroke) -> (Move?, Move?) {
+  hand.press_on(grip, 1, stroke.start)
+  for point in stroke.path { hand.follow(1, point, point) }
+  lift = hand.release(1, target)
+  (lift, if stroke.ends_in_click { hand.tap(target, grip, true) } else { none })
 }
 
 // The browser ends the drag with a click on the piece.
