@@ -8,7 +8,9 @@ import ./heap
 import ./layout { Area, Point, Target }
 
 pub type Touch =
-  | press(grip: Grip?, pointer: Int, position: Point)
+  | press(target: Target, grip: Grip?, pointer: Int, position: Point, time: F64)
+  // The pointer is being let go outside the pile or patch that it pressed.
+  | slip_off(pointer: Int)
   | tap(target: Target, grip: Grip?, is_by_pointer: Bool)
 
 pub view Patch(
@@ -96,10 +98,13 @@ view Handle(
     aria-label={label}
     on.pointerdown={
       event.stop_propagation()
-      if event.button == 0 { on.touch(:press(grip, event.id, window_position(event))) }
+      if event.button == 0 {
+        on.touch(:press(target, grip, event.id, window_position(event), event.time_stamp))
+      }
     }
     // This keeps the pointer's moves coming, for the yard to hear, even outside the drawing.
     on.pointermove={}
+    on.pointerup={if label is not none and not is_inside(event) { on.touch(:slip_off(event.id)) }}
     on.click={
       event.stop_propagation()
       on.touch(:tap(target, grip, event.click_count > 0))
@@ -125,6 +130,10 @@ view Lying(piece: Piece, foot: Point, is_held: Bool) {
     />
     <g class="body"><PieceArt piece={piece}/></g>
   </g>
+}
+
+fn is_inside(event: PointerEvent) -> Bool {
+  0.0 <= event.x <= event.width and 0.0 <= event.y <= event.height
 }
 
 pub fn window_position(event: PointerEvent) -> Point {

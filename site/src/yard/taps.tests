@@ -49,6 +49,7 @@ fn Player.counts(self) -> (Int, Int) {
 }
 
 test "an unsteady tap lifts a piece from a pile, and lays it on a patch that's empty or not" {
+  set_time_limit(2m)
   player = open_yard()
   slip = each((3.0, 3.0), (8.0, 8.0), (-12.0, 0.0))
   for laid, offsets in [List<(F64, F64)>(), [slip]] {
@@ -62,6 +63,17 @@ test "an unsteady tap lifts a piece from a pile, and lays it on a patch that's e
   player.tab.click("Clear")
   for place in [pile, patch] { player.press(player.middle(place), [slip]) }
   expect player.counts() == (0, 1)
+}
+
+test "it does so on every patch, however narrow" {
+  set_time_limit(2m)
+  player = open_yard()
+  for relation in ["behind", "left of", "right of", "in front of", "on", "under"] {
+    place = "{relation} the scaffold"
+    for target in [pile, place, pile, place] { player.press(player.middle(target), [(8.0, 8.0)]) }
+    expect player.tab.attribute(place, "aria-description") == "short ladder, short ladder"
+    player.tab.click("Clear")
+  }
 }
 
 test "a drag lays one piece and lifts none, and one that comes back to its pile does neither" {

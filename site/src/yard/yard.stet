@@ -36,7 +36,8 @@ pub view Yard(round: Round, is_tall: Bool, suggestion: Move?, on.move: Move) {
   fn handle(touch: Touch) {
     if round.is_done { return }
     match touch {
-      :press(grip, pointer, position) => @grasp.press_on(grip, pointer, position)
+      :press(target, grip, pointer, at, time) => @grasp.press_on(target, grip, pointer, at, time)
+      :slip_off(pointer) => @grasp.rule_out_tap(pointer)
       :tap(target, grip, is_by_pointer) => send(@grasp.tap(target, grip, is_by_pointer))
     }
   }
@@ -53,9 +54,11 @@ pub view Yard(round: Round, is_tall: Bool, suggestion: Move?, on.move: Move) {
     role="group"
     aria-label="The yard"
     on.pointermove={@grasp.follow(event.id, places.window_position(event), point_of(event))}
-    on.pointerup={send(@grasp.release(event.id, @plan.target_at(point_of(event))))}
-    on.pointercancel={_ = @grasp.release(event.id, none)}
-    on.pointerleave={_ = @grasp.release(event.id, none)}
+    on.pointerup={send(
+      @grasp.release(event.id, @plan.target_at(point_of(event)), event.time_stamp)
+    )}
+    on.pointercancel={@grasp.cancel(event.id, event.time_stamp)}
+    on.pointerleave={@grasp.cancel(event.id, event.time_stamp)}
     on.keydown.escape={@grasp.let_go()}
   >
     <Backdrop plan={@plan}/>

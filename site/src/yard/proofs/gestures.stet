@@ -13,15 +13,22 @@ pub fn by_keys(edit hand: Hand, move: Move, index: Int, under: Grip?) -> List<Mo
   made([first, second])
 }
 
-// A press at `start` that passes through `path` and is let go. The browser may not follow it with a
-// click, if a finger has slipped or rested.
-pub data Stroke { start: Point, path: List<Point>, ends_in_click: Bool }
+// A press at `start` that passes through `path`, and is let go after this many milliseconds.
+pub data Stroke { start: Point, path: List<Point>, duration: F64, ends_in_click: Bool }
 
-spec fn Stroke.stays_near(self) -> Bool {
-  every point in @path {
-    (across, down) = (point.x - @start.x, point.y - @start.y)
-    across * across + down * down <= 144.0
-  }
+// It stays within 12 pixels. The browser may send no click if it has slipped or rested.
+spec fn Stroke.is_tap(self) -> Bool {
+  @path.all(point => @is_near(point))
+    and (@ends_in_click or @duration >= 300.0 or @path.any(point => @is_slip(point)))
+}
+
+spec fn Stroke.is_near(self, point: Point) -> Bool {
+  (across, down) = (point.x - @start.x, point.y - @start.y)
+  across * across + down * down <= 144.0
+}
+
+spec fn Stroke.is_slip(self, point: Point) -> Bool {
+  (point.x - @start.x).abs() + (point.y - @start.y).abs() >= 6.0
 }
 
 pub fn by_taps(
@@ -33,7 +40,8 @@ pub fn by_taps(
   second: Stroke,
 ) -> List<Move> {
   proved require hand.is_free() and move.from != move.to
-  proved require first.stays_near() and second.stays_near()
+  proved require if under is some(grip) { grip.from == move.to }
+  proved require first.is_tap() and second.is_tap()
   claim result == [move] and hand.is_free()
 
   (a, b) = tap_at(edit hand, target_of(move.from), grip_for(move, index), first)
@@ -42,9 +50,34 @@ pub fn by_taps(
 }
 
 fn tap_at(edit hand: Hand, target: Target, grip: Grip?, stroke: Stroke) -> (Move?, Move?) {
-  hand.press_on(grip, 1, stroke.start)
-  for point in stroke.path { hand.follow(1, point, point) }
-  lift = hand.release(1, target)
+  proved require hand.press is none and stroke.is_tap()
+  proved require if grip is some(pressed) { target == target_of(pressed.from) }
+
+  // It lays the piece that was lifted, just once, or else lifts its own.
+  spec laid = if old hand.chosen is some(chosen) { move_of(chosen, target) } else { none }
+  claim result == (laid, none) or result == (none, laid)
+  claim hand.chosen == if laid is none and old hand.chosen != grip { grip } else { none }
+  claim hand.press is none and hand.dragged_to is none
+
+  hand.press_on(target, grip, 1, stroke.start, 0.0)
+  for at, point in stroke.path {
+    invariant hand.chosen == old hand.chosen
+    invariant hand.press is some(press)
+      and identical(press, Press {
+        target,
+        grip,
+        pointer: 1,
+        start: stroke.start,
+        time: 0.0,
+        has_slipped: stroke.path[..at].any(it => stroke.is_slip(it)),
+      })
+      and hand.ignores_click == (press.has_slipped and grip is not none)
+    invariant hand.ignores_click == (hand.dragged_to is not none)
+
+    hand.follow(1, point, point)
+  }
+
+  lift = hand.release(1, target, stroke.duration)
   (lift, if stroke.ends_in_click { hand.tap(target, grip, true) } else { none })
 }
 
@@ -55,14 +88,15 @@ pub fn by_dragging(
   index: Int,
   start: Point,
   end: Point,
+  duration: F64,
 ) -> List<Move> {
   proved require hand.is_free() and move.from != move.to
   proved require (end.x - start.x).abs() + (end.y - start.y).abs() >= 6.0
   claim result == [move] and hand.is_free()
 
-  hand.press_on(grip_for(move, index), 1, start)
+  hand.press_on(target_of(move.from), grip_for(move, index), 1, start, 0.0)
   hand.follow(1, end, end)
-  drop = hand.release(1, target_of(move.to))
+  drop = hand.release(1, target_of(move.to), duration)
   click = hand.tap(target_of(move.from), grip_for(move, index), true)
   made([drop, click])
 }
