@@ -4,7 +4,7 @@ import assert from "node:assert/strict"
 import { mkdtempSync, rmSync } from "node:fs"
 import { tmpdir } from "node:os"
 import { join } from "node:path"
-import { serveSite, withTab } from "./chromium.mjs"
+import { withTab } from "./chromium.mjs"
 
 const allowed = {}
 const blocked = { profile: { default_content_setting_values: { cookies: 2 } } }
@@ -99,7 +99,6 @@ async function afterwards(tab) {
   assert.equal(await tab.field("one"), "ISA")
 }
 
-serveSite()
 const device = mkdtempSync(join(tmpdir(), "site-words-"))
 try {
   await withTab(device, allowed, never([unread], newDevice))

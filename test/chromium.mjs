@@ -9,17 +9,18 @@ import { setTimeout as sleep } from "node:timers/promises"
 
 const types = { ".html": "text/html", ".js": "text/javascript", ".css": "text/css" }
 
-export function serveSite() {
-  createServer((request, response) => {
-    const path = new URL(request.url, process.env.URL).pathname.replace(/\/$/, "/index.html")
-    try {
-      const body = readFileSync(join(process.env.SITE, path))
-      response.writeHead(200, { "content-type": types[extname(path)] ?? "" }).end(body)
-    } catch {
-      response.writeHead(404).end()
-    }
-  }).listen(process.env.PORT, "127.0.0.1").unref()
-}
+const server = createServer((request, response) => {
+  const path = new URL(request.url, origin).pathname.replace(/\/$/, "/index.html")
+  try {
+    const body = readFileSync(join(process.env.SITE, path))
+    response.writeHead(200, { "content-type": types[extname(path)] ?? "" }).end(body)
+  } catch {
+    response.writeHead(404).end()
+  }
+})
+
+await once(server.listen(0, "127.0.0.1").unref(), "listening")
+const origin = `http://127.0.0.1:${server.address().port}`
 
 // Starts Chromium on the profile in `folder`, gives `use` a tab, and then closes it cleanly.
 export async function withTab(folder, preferences, use) {
@@ -79,7 +80,7 @@ function tabFor(send) {
   return {
     send,
     until,
-    visit: address => send("Page.navigate", { url: new URL(address, process.env.URL).href }),
+    visit: address => send("Page.navigate", { url: origin + address }),
     // Waits for the text to show, and returns all that does.
     see: text => until(it => document.body.innerText.includes(it) && document.body.innerText, text),
     // Presses Enter on the control that has this label.
