@@ -2,8 +2,8 @@ import test_tabs { css, role }
 import ./art/boxes { Edges, measure, measure_each }
 import ./drill/voice { Voice }
 import ./pages { Silence, Talker, enroll, finish_scenes, resume, start }
-import ./rules/learner
 import ./rules/samples { ladder_yard, longest }
+import ./rules/workers
 
 with test_tabs, Voice = Silence {}
 
@@ -29,11 +29,11 @@ test "pressing things at random never breaks the page" {
 
 test "nor does it while there are blanks" with Voice = Talker {} {
   set_time_limit(2m)
-  resume(learner.listening()).run_random_steps(80)
+  resume(workers.listening()).run_random_steps(80)
 }
 
 test "a phone's top bar has both totals side by side, with nothing overlapping or cut off" {
-  tab = resume(learner.listening_to(longest, ladder_yard, 3))
+  tab = resume(workers.listening_to(longest, ladder_yard, 3))
   tab.resize(390, 800)
   expect tab.texts(css(".score, .ear-score")) == ["★ 27 / 27", "27 known by ear"]
 

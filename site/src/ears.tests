@@ -5,9 +5,9 @@ import ./drill/voice { Voice }
 import ./pages {
   Talker, carry, carry_out, go_to_office, heard, last_heard, nth_word, order_in, resume, written,
 }
-import ./rules/learner
 import ./rules/samples { ladder_yard, longest }
 import ./rules/words { scored_words }
+import ./rules/workers
 
 with test_tabs, Voice = Talker {}
 
@@ -16,7 +16,7 @@ const whole = "Put two short pipes behind the mixer"
 // "Two", "pipe", "behind", "mixer", "bucket" and "truck" have stars, and "pipe" has two ear
 // credits.
 fn open_scene() -> BrowserTab {
-  tab = resume(learner.listening())
+  tab = resume(workers.listening())
   expect written(tab) == "Put _ short _ _ the _" and heard() == [whole]
   tab
 }
@@ -68,7 +68,7 @@ test "a right answer earns an ear credit for each blank, and a third makes a wor
 }
 
 test "a fourth ear credit isn't news, and shows as three" {
-  tab = resume(learner.listening_to(longest, ladder_yard, 3))
+  tab = resume(workers.listening_to(longest, ladder_yard, 3))
   for _ in 0..3 { carry(tab, "short ladder", "in front of the scaffold") }
   tab.click("Check")
   expect praise(tab).size == 5 and praise(tab).all(line => line.ends_with(" ★ +1 by ear"))
@@ -76,8 +76,8 @@ test "a fourth ear credit isn't news, and shows as three" {
 }
 
 test "a listener with every star knows every word only once the 27th is known by ear" {
-  var worker = learner.listening_to(longest, ladder_yard, 2)
-  learner.give_ear_credit(edit worker, scored_words.filter(word => word != :thing(:ladder)))
+  var worker = workers.listening_to(longest, ladder_yard, 2)
+  workers.give_ear_credit(edit worker, scored_words.filter(word => word != :thing(:ladder)))
   (is_heard, is_listening, known, said) = each(
     (false, true, 26, "You can read every word!"),
     (true, true, 27, "You know every word!"),
@@ -94,7 +94,7 @@ test "a listener with every star knows every word only once the 27th is known by
 }
 
 test "the longest praise fits its strip, and the strip fits the window" {
-  tab = resume(learner.listening_to(longest, ladder_yard, 2))
+  tab = resume(workers.listening_to(longest, ladder_yard, 2))
   (width, height) = each((1280, 720), (390, 800), (360, 640), (800, 360))
   tab.resize(width, height)
   for _ in 0..3 { carry(tab, "short ladder", "in front of the scaffold") }
@@ -184,7 +184,7 @@ test "after muting, a right answer earns ordinary credit alone, and later scenes
 
 test "it's the same with a voice that fails or is silent" {
   Voice.first = each(:broken, :silent)
-  tab = resume(learner.listening())
+  tab = resume(workers.listening())
   wait(3100ms)
   expect written(tab) == whole
   expect_ordinary_credit_alone(tab)

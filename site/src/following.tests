@@ -6,18 +6,19 @@ import ./pages {
 }
 import ./rules/learner { Learner }
 import ./rules/words { scored_words }
+import ./rules/workers
 
 with test_tabs, Voice = Talker {}
 
 // Someone who has just finished a scene, and has every star. Only "pipe" isn't known by ear, so
 // it's a blank in their next scene.
 fn about_to_hear_pipe() -> Learner {
-  var worker = learner.reader(1)
+  var worker = workers.reader(1)
   for _ in 0..3 {
-    learner.give_ear_credit(edit worker, scored_words.filter(word => word != :thing(:pipe)))
+    workers.give_ear_credit(edit worker, scored_words.filter(word => word != :thing(:pipe)))
   }
 
-  learner.answer(edit worker, worker.round.instruction())
+  workers.answer_right(edit worker)
   worker
 }
 
@@ -105,12 +106,9 @@ test "a tab that's left alone says nothing and saves nothing, whatever is dealt 
   tab.visit("/?{screen.query}")
   for happening in [Happening.deal] + happenings {
     match happening {
-      :deal => {
-        learner.answer(edit worker, worker.round.instruction())
-        worker.apply(:next(worker.scene_number))
-      }
+      :deal => workers.go_on(edit worker)
       :hear => worker.apply(:hear)
-      :answer => learner.answer(edit worker, worker.round.instruction())
+      :answer => workers.answer_right(edit worker)
       :mute(is_muted) => tab.store(:local, "muted", "{is_muted}")
       :hide => tab.hide()
       :show => tab.show()

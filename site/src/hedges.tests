@@ -6,13 +6,14 @@ import ./pages { Silence, carry, go_to_office, resume }
 import ./rules/learner { Learner }
 import ./rules/round { Move }
 import ./rules/samples { before_mixer, behind_mixer, busy_yard, short_pipe, two_short_pipes }
+import ./rules/workers
 
 with test_tabs, Voice = Silence {}
 
 // "Put two short pipes behind the mixer", for a worker whose only star is for "behind".
 fn open_scene() -> BrowserTab {
-  var worker = learner.facing(two_short_pipes, busy_yard)
-  learner.give_star(edit worker, :relation(:behind))
+  var worker = workers.facing(two_short_pipes, busy_yard)
+  workers.give_star(edit worker, :relation(:behind))
   tab = resume(worker)
   expect tab.texts(css(".score")) == ["★ 1 / 27"]
   tab
@@ -96,7 +97,7 @@ test "pieces that are left over from a refusal are no hedge" {
 }
 
 test "a hedge that was saved with no word marked opens as it was" {
-  var worker = learner.facing(two_short_pipes, busy_yard)
+  var worker = workers.facing(two_short_pipes, busy_yard)
   for spot in [behind_mixer, behind_mixer, before_mixer] {
     worker.apply(:move(Move { piece: short_pipe, from: none, to: spot }))
   }

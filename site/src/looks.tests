@@ -7,6 +7,7 @@ import ./pages {
 }
 import ./rules/learner { Learner }
 import ./rules/words { Thing, Word, scored_words }
+import ./rules/workers
 
 type Position = Int where 0 <= it < 5
 
@@ -28,11 +29,7 @@ const hints = sheet.starter()
 // Opens the drill for a worker who has done some scenes right. The rules play those, for speed.
 fn start_after(scenes: HeadStart) -> BrowserTab {
   var played = Learner(scenes)
-  for seed in 0..scenes {
-    learner.answer(edit played, played.round.instruction())
-    played.apply(:next(seed))
-  }
-
+  for seed in 0..scenes { workers.go_on(edit played, seed: seed) }
   resume(played)
 }
 

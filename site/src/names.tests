@@ -5,6 +5,7 @@ import ./drill/voice { Voice }
 import ./hints/sheet
 import ./pages { Silence, enroll, open_hints, open_sheet, record_of }
 import ./rules/learner { Learner }
+import ./rules/workers
 
 // The zero-width characters, and then the direction marks.
 const invisibles = [
@@ -134,7 +135,7 @@ test "a language that's typed or heads a column with other spaces is the one tha
 test "workers who were saved with names that differ only in their spaces keep their own stars"
     with test_tabs, Voice = Silence {} {
   tab = open_tab("/")
-  saved = [("Ali Khan", learner.listening()), ("Ali  Khan", learner.reader(1))]
+  saved = [("Ali Khan", workers.listening()), ("Ali  Khan", workers.reader(1))]
   for id, (name, played) in saved {
     record = record_of(played).replace("jomar", "{id}").replace("Jomar", name)
     tab.store_file("workers/{id}", record.bytes)

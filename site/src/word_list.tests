@@ -4,7 +4,7 @@ import ./pages {
   Silence, Talker, carry, carry_out, finish_scenes, go_to_office, nth_word, read_order, resume,
   sentence, start, written,
 }
-import ./rules/learner
+import ./rules/workers
 
 with test_tabs, Voice = Silence {}
 
@@ -141,7 +141,7 @@ test "the office's look at a worker's words costs them nothing" {
 fn covered(tab: BrowserTab) -> List<Text> { tab.texts(css("li:has(.cover) strong")) }
 
 test "every starred word is covered while a blank remains, and no longer" with Voice = Talker {} {
-  tab = resume(learner.listening())
+  tab = resume(workers.listening())
   for position in [2, 4, 5] { tab.click(nth_word(position)) }
   tab.click("My words")
   expect covered(tab) == ["two", "short", "pipe", "bucket", "behind", "mixer", "truck"]
@@ -156,7 +156,7 @@ test "every starred word is covered while a blank remains, and no longer" with V
 
 test "the Listening switch starts on, and turning it off opens the blanks and deals no more"
     with Voice = Talker {} {
-  tab = resume(learner.listening())
+  tab = resume(workers.listening())
   tab.click("My words")
   expect tab.is_checked("Listening")
   if each(false, true) {

@@ -2,10 +2,10 @@
 import test_tabs { BrowserTab, css }
 import ../pages { carry, open_hints, resume }
 import ../rules/instruction { Instruction }
-import ../rules/learner
 import ../rules/samples { busy_yard }
 import ../rules/scene { Piece, Scene }
 import ../rules/words { Landmark, Scale, Thing, Word, course }
+import ../rules/workers
 import ./boxes { measure, measure_each, shape }
 import ./word_picture { picture }
 
@@ -65,7 +65,7 @@ test "each thing has a shape and a color of its own, in either size, in the stor
   var seen = List<Sighting>()
   for thing in Thing.all {
     stock = Scale.all.map(scale => Piece { thing, scale })
-    tab = resume(learner.facing(Instruction { thing }, Scene { stock, landmarks: [] }))
+    tab = resume(workers.facing(Instruction { thing }, Scene { stock, landmarks: [] }))
     for piece in stock {
       name = "{piece.size().name} {thing.name}"
       carry(tab, name, "on the mat")
@@ -88,7 +88,7 @@ test "each landmark has a shape and a color of its own, whether it's named or is
   for position, named in Landmark.all {
     landmarks: List<Landmark> = [named, Landmark.all[(position + 1) % Landmark.all.size]]
     said = Instruction { thing: :pipe, landmark: named }
-    tab = resume(learner.facing(said, Scene { ..busy_yard, landmarks }))
+    tab = resume(workers.facing(said, Scene { ..busy_yard, landmarks }))
     for landmark in landmarks {
       seen.push(look_at(tab, ".landmark[aria-label={landmark.name}]", :landmark(landmark)))
     }

@@ -1,9 +1,9 @@
 import test_tabs { BrowserTab, css }
 import ../pages { resume }
 import ../rules/instruction { Instruction }
-import ../rules/learner
 import ../rules/samples { busy_yard }
 import ../rules/scene { Scene }
+import ../rules/workers
 import ./boxes { Edges, measure, shape }
 
 fn chalk(tab: BrowserTab, place: Str, landmark: Landmark) -> Edges {
@@ -45,7 +45,7 @@ test "each landmark is drawn where its patches say, in either bay, on a desk or 
     Landmark.all[(position + 1) % Landmark.all.size],
   ]
   said = Instruction { thing: :bucket, relation: :behind, landmark: landmarks[0] }
-  tab = resume(learner.facing(said, Scene { ..busy_yard, landmarks }))
+  tab = resume(workers.facing(said, Scene { ..busy_yard, landmarks }))
   for (width, height) in [(1280, 720), (360, 640)] {
     tab.resize(width, height)
     for landmark in landmarks { expect_among_its_patches(tab, landmark) }

@@ -1,13 +1,13 @@
 import test_tabs
 import ../drill/voice { Voice }
 import ../pages { Silence, carry, resume }
-import ../rules/learner
 import ../rules/samples { ladder_yard, longest }
+import ../rules/workers
 import ./boxes { measure_each }
 
 test "each ladder in a stack stands apart from the next, and out of line with it"
     with test_tabs, Voice = Silence {} {
-  tab = resume(learner.facing(longest, ladder_yard))
+  tab = resume(workers.facing(longest, ladder_yard))
   for _ in 0..5 { carry(tab, "short ladder", "left of the bench") }
   test_tabs.wait(1s)
   for (stack, count) in [("Store: long ladder", 6), ("left of the bench", 5)] {

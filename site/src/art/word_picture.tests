@@ -1,7 +1,7 @@
 import test_tabs { BrowserTab, css }
 import ../pages { Order, carry_out, open_hints, read_order, resume }
-import ../rules/learner { Learner }
 import ../rules/words { course }
+import ../rules/workers
 import ./boxes { measure, measure_each, shape }
 
 with test_tabs
@@ -77,13 +77,7 @@ test "a place's picture has the ball there, and in no other place" {
 }
 
 test "the strip has the right picture for a new word, and for both sides of a correction" {
-  var worker = Learner(1)
-  while worker.round.exercise.focus != :relation(:under) {
-    learner.answer(edit worker, worker.round.instruction())
-    worker.apply(:next(worker.scene_number))
-  }
-
-  tab = resume(worker)
+  tab = resume(workers.meeting(:relation(:under)))
   expect tab.is_visible("New word") and places_of_ball(tab, ".word-card") == ["under"]
   carry_out(tab, Order { ..read_order(tab), place: "on the bench" })
   expect places_of_ball(tab, ".asked") == ["under"] and places_of_ball(tab, ".taken") == ["on"]

@@ -5,9 +5,9 @@ import ../pages {
 }
 import ../rules/instruction { Instruction }
 import ../rules/judge { Mistake }
-import ../rules/learner
 import ../rules/samples { busy_yard, long_pipe, short_pipe, two_short_pipes }
 import ../rules/scene { Piece, Scene }
+import ../rules/workers
 
 with test_tabs, Voice = Silence {}
 
@@ -89,7 +89,7 @@ test "a wrong answer shows the word beside what it was taken for, until it's men
 test "with too few pipes and a stray chain, the number alone is marked, and recorded" {
   stock: List<Piece> = [short_pipe, long_pipe, Piece { thing: :chain, scale: :greater }]
   yard = Scene { stock, landmarks: [:mixer, :truck] }
-  tab = resume(learner.facing(two_short_pipes.swap_in(:landmark(:truck)), yard))
+  tab = resume(workers.facing(two_short_pipes.swap_in(:landmark(:truck)), yard))
   carry(tab, "short pipe", "behind the truck")
   carry(tab, "long chain", "in front of the mixer")
   tab.click("Check")
@@ -127,7 +127,7 @@ fn remember_one() -> BrowserTab {
     Mistake { word: :relation(:behind), taken_for: :relation(:in_front_of) },
   ]
 
-  tab = resume(learner.reminded(said, busy_yard, owed))
+  tab = resume(workers.reminded(said, busy_yard, owed))
   expect sentence(tab) == "One pipe behind the mixer" and word_card(tab) == "Remember one"
   tab
 }

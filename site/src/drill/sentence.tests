@@ -1,9 +1,9 @@
 import test_tabs { BrowserTab, css, open_tab }
 import ../art/boxes { measure }
 import ../pages { Talker, carry, heard, nth_word, resume, written }
-import ../rules/learner
 import ../rules/samples { ladder_yard, longest }
 import ../rules/words { scored_words }
+import ../rules/workers
 import ./voice { Voice }
 
 with test_tabs, Voice = Talker {}
@@ -13,10 +13,9 @@ const whole = "Put two short pipes behind the mixer"
 
 // A worker with every star, whose sentence has "in front of" and four other blanks.
 fn open_five_blanks() -> BrowserTab {
-  var worker = learner.reader(1)
+  var worker = workers.reader(1)
   while worker.round.blanks.size < 5 or not worker.round.blanks.has(:relation(:in_front_of)) {
-    learner.answer(edit worker, worker.round.instruction())
-    worker.apply(:next(worker.scene_number))
+    workers.go_on(edit worker)
   }
 
   resume(worker)
@@ -45,7 +44,7 @@ fn picture(tab: BrowserTab, selector: Str) -> Text {
 }
 
 test "Listen has a picture of its own and its name where there's room, and the drill still fits" {
-  tab = resume(learner.listening_to(longest, ladder_yard, 0))
+  tab = resume(workers.listening_to(longest, ladder_yard, 0))
   on_a_desk = picture(tab, "button.listen")
   (width, height, label) = each((1280, 800, "Listen"), (390, 800, ""), (800, 360, "Listen"))
   tab.resize(width, height)
@@ -64,7 +63,7 @@ test "Listen has a picture of its own and its name where there's room, and the d
 }
 
 test "a tap writes a blank's word and says it, and only a second tap shows its meaning" {
-  tab = resume(learner.listening())
+  tab = resume(workers.listening())
   expect written(tab) == blanked and tab.has_text(css(".tips"), "Listen, or")
   tab.press_in(nth_word(5), "enter")
   expect written(tab) == "Put _ short _ behind the _" and heard() == [whole, "behind"]
@@ -76,7 +75,7 @@ test "a tap writes a blank's word and says it, and only a second tap shows its m
 }
 
 test "moving pieces and pressing Listen leave the blanks" {
-  tab = resume(learner.listening())
+  tab = resume(workers.listening())
   carry(tab, "short pipe", "behind the mixer")
   tab.click("Clear")
   tab.click("Listen")
@@ -85,7 +84,7 @@ test "moving pieces and pressing Listen leave the blanks" {
 }
 
 test "muting opens the blanks for good, in the yard, in My words or in another tab" {
-  tab = resume(learner.listening())
+  tab = resume(workers.listening())
   other = open_tab(tab.address())
   expect written(tab) == blanked and written(other) == blanked
 
@@ -100,7 +99,7 @@ test "muting opens the blanks for good, in the yard, in My words or in another t
 }
 
 test "a scene that's resumed or dealt while the sound is muted has no blanks" {
-  tab = resume(learner.listening())
+  tab = resume(workers.listening())
   tab.click("Change worker")
   tab.store(:local, "muted", "true")
   tab.click("Jomar")

@@ -1,6 +1,6 @@
 import test_tabs { css, open_tab, wait }
 import ../pages { Silence, Talker, finish_scenes, heard, nth_word, resume, start, written }
-import ../rules/learner
+import ../rules/workers
 
 test "each instruction is read out once, and when muted only on request"
     with test_tabs, Voice = Silence {} {
@@ -21,7 +21,7 @@ const whole = "Put two short pipes behind the mixer"
 
 test "a voice that's silent has three seconds, however often Listen is pressed"
     with test_tabs, Voice = Talker { first: :silent } {
-  tab = resume(learner.listening())
+  tab = resume(workers.listening())
   wait(2s)
   if each(false, true) { tab.click("Listen") }
   wait(800ms)
@@ -32,7 +32,7 @@ test "a voice that's silent has three seconds, however often Listen is pressed"
 
 test "a voice that's slow, but begins in time, keeps the blanks"
     with test_tabs, Voice = Talker { first: :silent } {
-  tab = resume(learner.listening())
+  tab = resume(workers.listening())
   wait(2800ms)
   Voice.stage = :talking
   wait(100ms)
@@ -42,7 +42,7 @@ test "a voice that's slow, but begins in time, keeps the blanks"
 }
 
 test "a voice that fails partway through opens the blanks" with test_tabs, Voice = Talker {} {
-  tab = resume(learner.listening())
+  tab = resume(workers.listening())
   wait(5s)
   expect written(tab) == blanked
   Voice.stage = :broken
@@ -52,7 +52,7 @@ test "a voice that fails partway through opens the blanks" with test_tabs, Voice
 
 test "a voice that fails when it's asked again, or for one word, opens the blanks"
     with test_tabs, Voice = Talker { first: :finished } {
-  tab = resume(learner.listening())
+  tab = resume(workers.listening())
   expect written(tab) == blanked
   Voice.first = :broken
   tab.click(each("Listen", nth_word(2)))
@@ -61,7 +61,7 @@ test "a voice that fails when it's asked again, or for one word, opens the blank
 
 test "with the browser's own voice, the instruction is soon either spoken or written"
     with test_tabs {
-  tab = resume(learner.listening())
+  tab = resume(workers.listening())
   wait(3100ms)
   saved = tab.stored_file("workers/jomar")?.text() else ""
   expect written(tab) == whole or saved.contains(`"is_spoken":true`)

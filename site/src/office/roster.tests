@@ -1,8 +1,8 @@
 import test_tabs { BrowserTab, css, open_tab }
 import ../drill/voice { Voice }
 import ../pages { Silence, carry, enroll, finish_scenes, go_to_office, resume, start }
-import ../rules/learner
 import ../rules/samples { ladder_yard, longest }
+import ../rules/workers
 
 with test_tabs, Voice = Silence {}
 
@@ -85,7 +85,7 @@ test "the office counts the same learned words as the worker sees" {
 }
 
 test "the office can sort its workers by the words that they know by ear" {
-  tab = resume(learner.listening_to(longest, ladder_yard, 3))
+  tab = resume(workers.listening_to(longest, ladder_yard, 3))
   tab.click("Change worker")
   enroll(tab, "Zaid", "Urdu")
   go_to_office(tab)

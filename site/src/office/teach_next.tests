@@ -6,9 +6,8 @@ import ../pages {
   Talker, carry, carry_out, enroll, go_to_office, last_heard, order_in, resume, sentence, start,
   written,
 }
-import ../rules/course
 import ../rules/instruction { Instruction }
-import ../rules/learner
+import ../rules/workers
 
 with test_tabs, Voice = Talker {}
 
@@ -153,19 +152,19 @@ test "each worker's choice is their own, is saved, and can be changed or cleared
 }
 
 test "the list offers the scored words that haven't been met, in the course's order" {
-  tab = resume(course.meeting(:landmark(:scaffold)))
+  tab = resume(workers.meeting(:landmark(:scaffold)))
   go_to_office(tab)
   expect offered(tab) == ["Usual order", "bag", "five", "chain", "cabin"]
 }
 
 test "a worker who has met all 29 has no word to choose" {
-  tab = resume(course.meeting(:landmark(:cabin)))
+  tab = resume(workers.meeting(:landmark(:cabin)))
   go_to_office(tab)
   expect offered(tab) == ["Usual order"]
 }
 
 test "the list can be reached and used by the keys alone, on a desk and on a phone" {
-  tab = resume(course.meeting(:landmark(:scaffold)))
+  tab = resume(workers.meeting(:landmark(:scaffold)))
   (width, height) = each((1280, 800), (390, 800))
   tab.resize(width, height)
   tab.visit("/?screen=office")
@@ -186,8 +185,8 @@ test "the list can be reached and used by the keys alone, on a desk and on a pho
 }
 
 test "the whole table still fits a desk, with a long name and several words mixed up" {
-  var worker = learner.listening()
-  learner.answer(edit worker, Instruction {
+  var worker = workers.listening()
+  workers.answer(edit worker, Instruction {
     number: :one,
     size: :short,
     thing: :plank,

@@ -1,5 +1,6 @@
 import ./judge { Mistake }
 import ./words { course }
+import ./workers { can_tempt }
 
 fn having_met(count: Size) -> Progress {
   var progress = Progress()
@@ -31,13 +32,6 @@ fn decoys_of(word: Word) -> List<Word> {
     (:size(size), :size(other)) => size != other and size.shape == other.shape
     else => decoy != word and decoy.kind() == word.kind()
   })
-}
-
-// "Under" can't be a decoy until a landmark with room under it has been met, since naming one would
-// bring in a new word. The same goes for "on".
-fn can_tempt(progress: Progress, decoy: Word) -> Bool {
-  :relation(relation) = decoy else return true
-  Landmark.all.any(it => progress.has_met(:landmark(it)) and has_room(it, relation))
 }
 
 test "a misunderstood word's scene has the very decoy that it was taken for" {

@@ -3,8 +3,9 @@ import codec
 import json
 import random
 import sha256
-import ./learner { Learner, answer, misheard }
+import ./learner { Learner }
 import ./words { Word, course, scored_words }
+import ./workers { answer, answer_right, go_on, meeting, misunderstand }
 
 // The scene that brings in "scaffold", and a digest of all that's dealt in the first 100.
 fn course_of(seed: Int, chance_of_slip: F64) -> (Int?, Text) {
@@ -16,9 +17,8 @@ fn course_of(seed: Int, chance_of_slip: F64) -> (Int?, Text) {
     dealt.add(json.encode(worker.round.exercise) + worker.round.purpose.name)
     dealt.add(worker.round.blanks.map(word => word.text()).join(","))
     worker.apply(:hear)
-    if rng.chance(chance_of_slip) { answer(edit worker, misheard(worker.round, edit rng)) }
-    answer(edit worker, worker.round.instruction())
-    worker.apply(:next(rng.below(1_000_000)))
+    if rng.chance(chance_of_slip) { answer(edit worker, misunderstand(worker.round, edit rng)) }
+    go_on(edit worker, seed: rng.below(1_000_000))
   }
 
   (met_at, codec.hex(sha256.sha256(dealt)).first_bytes(16))
@@ -31,25 +31,17 @@ test "a worker who has never had a word chosen gets the usual course, scene for 
   expect course_of(3, 0.2) == (44, "f73e738e7df9478f")
 }
 
-// Finishes the scene with a right answer, deals the next, and returns the word that it's about.
-fn go_on(edit worker: Learner) -> Word {
-  answer(edit worker, worker.round.instruction())
-  worker.apply(:next(worker.scene_number))
+// Goes on to the next scene, and returns the word that it's about.
+fn next_word(edit worker: Learner) -> Word {
+  go_on(edit worker)
   worker.round.exercise.focus
-}
-
-// Someone who has made no mistake, and has just been dealt the scene that brings in this word.
-pub fn meeting(word: Word) -> Learner {
-  var worker = Learner(1)
-  while not worker.progress.has_met(word) { _ = go_on(edit worker) }
-  worker
 }
 
 // The words that the scenes are about, from choosing this one until it comes.
 fn way_to(word: Word, worker: Learner) -> Text {
   var later = worker, way = List<Text>()
   later.apply(:choose(word))
-  while later.chosen is not none { way.push(go_on(edit later).text()) }
+  while later.chosen is not none { way.push(next_word(edit later).text()) }
   way.join(", ")
 }
 
@@ -68,24 +60,24 @@ test "a chosen word comes at once, or after the earliest word that can go with i
 test "any landmark with room will do for a place, even one that was chosen itself" {
   var worker = Learner(1)
   worker.apply(:choose(:landmark(:scaffold)))
-  expect go_on(edit worker) == :landmark(:scaffold)
+  expect next_word(edit worker) == :landmark(:scaffold)
   worker.apply(:choose(:relation(:under)))
-  expect go_on(edit worker) == :relation(:under)
+  expect next_word(edit worker) == :relation(:under)
   expect worker.round.instruction().text() == "Pipe under scaffold"
 }
 
 test "five words that are still being learned don't hold a chosen word back" {
   var worker = Learner(1)
   loop {
-    answer(edit worker, worker.round.instruction())
+    answer_right(edit worker)
     if worker.progress.words_that_are(:learning).size == 5 { break }
-    _ = go_on(edit worker)
+    go_on(edit worker)
   }
 
   expect not worker.progress.has_met(:thing(:cone))
   expect worker.after(:next(1)).round.purpose == :practice
   worker.apply(:choose(:thing(:cone)))
-  expect go_on(edit worker) == :thing(:cone) and worker.round.purpose == :new_word
+  expect next_word(edit worker) == :thing(:cone) and worker.round.purpose == :new_word
 }
 
 test "a word that's been met or isn't scored can't be chosen, or be read from a save as chosen" {
@@ -120,7 +112,10 @@ test "words come as a plain model says, and all are learned, whatever the office
   var met: List<Text> = ["pipe"]
   var wanted: Word? = none
   for count in 0..300 {
-    if count < 40 and rng.chance(0.15) { answer(edit worker, misheard(worker.round, edit rng)) }
+    if count < 40 and rng.chance(0.15) {
+      answer(edit worker, misunderstand(worker.round, edit rng))
+    }
+
     unmet = course.filter(word => not met.has(word.text()))
     if rng.chance(0.4) {
       wanted = if rng.chance(0.2) { none } else { rng.choice(unmet.filter(it => it.is_scored())) }
@@ -129,7 +124,7 @@ test "words come as a plain model says, and all are learned, whatever the office
       expect worker.progress == before.progress and worker.round == before.round
     }
 
-    answer(edit worker, worker.round.instruction())
+    answer_right(edit worker)
     scene_seed = rng.below(1_000_000)
     usual = worker.after(:choose(none)).after(:next(scene_seed)).round
     worker.apply(:next(scene_seed))

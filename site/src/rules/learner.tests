@@ -1,84 +1,19 @@
-import random { Rng }
-import ./compose { Exercise }
+import random
 import ./instruction { Instruction }
-import ./judge { Mistake }
-import ./samples { busy_yard, two_short_pipes }
-import ./scene { Scene, Spot, spot_for }
-import ./words { has_room, Landmark, scored_words }
-
-// With `hedge`, one more of the same piece goes there.
-pub fn answer(edit learner: Learner, instruction: Instruction, hedge: Spot? = none) {
-  if not learner.round.scene().allows(instruction) { panic("that can't be done here") }
-  learner.apply(:clear)
-  for placed in judge.solution(instruction, learner.round.scene()) {
-    learner.apply(:move(Move { piece: placed.piece, from: none, to: placed.spot }))
-  }
-
-  if hedge is some(spot) {
-    learner.apply(:move(Move { piece: learner.round.arrangement[0].piece, from: none, to: spot }))
-  }
-
-  learner.apply(:check)
+import ./samples { two_short_pipes }
+import ./scene { spot_for }
+import ./words { scored_words }
+import ./workers {
+  answer, answer_right, can_tempt, give_star, go_on, listening, meeting, misunderstand, reader,
 }
 
-// Someone who has just been dealt this scene, and has met every word.
-pub fn facing(instruction: Instruction, yard: Scene) -> Learner {
-  (dealt, progress) = round.practice(Exercise(instruction, yard, :thing(instruction.thing)))
-  Learner { progress, round: dealt, scene_number: 2 }
+// Only this module can write a Learner's fields, so workers.tests builds on these two.
+pub fn from_parts(progress: Progress, round: Round) -> Learner {
+  Learner { progress, round, scene_number: 2 }
 }
 
-// Someone who is owed a hint for each of these mistakes, and has just been dealt the first one's.
-pub fn reminded(instruction: Instruction, yard: Scene, owed: [Mistake]) -> Learner {
-  (dealt, progress) = round.hinted(Exercise(instruction, yard, owed[0].word), owed)
-  Learner { progress, round: dealt, scene_number: 2 }
-}
-
-pub fn give_star(edit learner: Learner, word: Word) {
-  for _ in 0..3 { learner.progress.credit([word]) }
-}
-
-pub fn give_ear_credit(edit learner: Learner, words: [Word]) {
-  learner.progress.credit(words, by_ear: words)
-}
-
-// "Put _ short _ _ the _", for someone who also has stars for "bucket" and "truck". "Pipe" has two
-// ear credits, and the voice hasn't begun.
-pub fn listening() -> Learner {
-  blanks: List<Word> = [:number(:two), :thing(:pipe), :relation(:behind), :landmark(:mixer)]
-  var learner = facing(two_short_pipes, busy_yard)
-  for word in blanks + [:thing(:bucket), :landmark(:truck)] { give_star(edit learner, word) }
-  for _ in 0..2 {
-    learner.progress.credit([:thing(:pipe)], by_ear: [:thing(:pipe)])
-  }
-
-  learner.round = round.with_blanks(learner.round, blanks)
-  learner
-}
-
-// Someone with every star, and this many ear credits for each word, whose sentence is all blanks.
-pub fn listening_to(instruction: Instruction, yard: Scene, ear_credits: Int) -> Learner {
-  var learner = facing(instruction, yard)
-  for word in scored_words { give_star(edit learner, word) }
-  for _ in 0..ear_credits { learner.progress.credit(scored_words, by_ear: scored_words) }
-  learner.round = round.with_blanks(learner.round, instruction.words().filter(it => it.is_scored()))
-  learner
-}
-
-// The instruction as it's heard by someone who gets any number of its words wrong.
-pub fn misheard(round: Round, edit rng: Rng) -> Instruction {
-  var heard = round.instruction()
-  for word in round.instruction().words() {
-    decoy = rng.choice(scored_words.filter(it => round.scene().is_decoy(heard, word, it)))
-    if rng.chance(0.6) and decoy is some(wrong) { heard = heard.swap_in(wrong) }
-  }
-
-  heard
-}
-
-// A place can't be the decoy until the learner has met a landmark with room there.
-fn can_tempt(progress: Progress, decoy: Word) -> Bool {
-  :relation(relation) = decoy else return true
-  Landmark.all.any(it => progress.has_met(:landmark(it)) and has_room(it, relation))
+pub fn add_credit(edit learner: Learner, words: [Word], by_ear: [Word] = []) {
+  learner.progress.credit(words, by_ear: by_ear)
 }
 
 // What a misunderstood word is still owed.
@@ -104,30 +39,35 @@ test "stars and owed scenes agree with a plain tally, whatever the learner gets 
     }
 
     // The slips stop in time for every debt to be paid.
-    var heard = if count < 60 and rng.chance(0.15) {
-      misheard(learner.round, edit rng)
+    var understood = if count < 60 and rng.chance(0.15) {
+      misunderstand(learner.round, edit rng)
     } else {
       instruction
     }
 
     // Someone who doubts the place may do it right, and cover their other guess too.
-    guess = spot_for(heard)
+    guess = spot_for(understood)
     if not guess.fits(instruction) and rng.chance(0.3) {
-      heard = Instruction { ..instruction, relation: heard.relation, landmark: heard.landmark }
+      understood = Instruction {
+        ..instruction,
+        relation: understood.relation,
+        landmark: understood.landmark,
+      }
+
       answer(edit learner, instruction, hedge: guess)
       expect learner.round.is_done
     } else {
-      answer(edit learner, heard)
+      answer(edit learner, understood)
     }
 
     for word in learner.round.earned { credits_since_mistake.get_or_insert(word, 0) += 1 }
     for index, word in instruction.words() {
-      if heard.has(word) { continue }
+      if understood.has(word) { continue }
       credits_since_mistake[word] = 0
-      debts[word] = Debt { decoy: heard.words()[index], needs_hint: true }
+      debts[word] = Debt { decoy: understood.words()[index], needs_hint: true }
     }
 
-    if heard.has(focus) and edit debts.get(focus) is some(debt) { debt.needs_hint = false }
+    if understood.has(focus) and edit debts.get(focus) is some(debt) { debt.needs_hint = false }
 
     if learner.round.earned.has(focus) { _ = debts.swap_remove(focus) }
 
@@ -136,19 +76,13 @@ test "stars and owed scenes agree with a plain tally, whatever the learner gets 
     expect learner.progress.words_that_are(:mixed_up)
       == scored_words.filter(word => debts.has(word) and not learned.has(word))
 
-    answer(edit learner, instruction)
-    learner.apply(:next(rng.below(1_000_000)))
+    go_on(edit learner, seed: rng.below(1_000_000))
     last = focus
   }
 }
 
 test "three words that are owed a scene all get one, even if none of them earns credit in it" {
-  var learner = Learner(1)
-  while learner.round.exercise.focus != :put {
-    answer(edit learner, learner.round.instruction())
-    learner.apply(:next(learner.scene_number))
-  }
-
+  var learner = meeting(:put)
   said = learner.round.instruction()
   other = learner.round.scene().landmarks.first_where(it => it != :mixer) else panic("it has two")
   answer(edit learner, Instruction { ..said, number: :three, relation: :next_to, landmark: other })
@@ -160,7 +94,7 @@ test "three words that are owed a scene all get one, even if none of them earns 
     learner.apply(:next(seed))
     if learner.round.purpose == :review { reviewed.add(learner.round.exercise.focus) }
     learner.apply(:explain(learner.round.exercise.focus))
-    answer(edit learner, learner.round.instruction())
+    answer_right(edit learner)
   }
 
   expect reviewed.size == 3
@@ -260,11 +194,11 @@ test "blanks and ear credits agree with a plain tally, whatever happens in a sce
     }
 
     expect learner.round.blanks == unwritten
-    heard = if rng.chance(0.1) { misheard(learner.round, edit rng) } else { said }
-    answer(edit learner, heard)
+    understood = if rng.chance(0.1) { misunderstand(learner.round, edit rng) } else { said }
+    answer(edit learner, understood)
     answer(edit learner, said)
     for word in said.words() {
-      if not heard.has(word) {
+      if not understood.has(word) {
         credits[word] = 0
         ear_credits[word] = 0
       } else if learner.round.earned.has(word) {
@@ -282,18 +216,6 @@ test "blanks and ear credits agree with a plain tally, whatever happens in a sce
   }
 }
 
-// Someone who has earned every star with no sound, and has just been dealt a scene with no blanks.
-pub fn reader(seed: Int) -> Learner {
-  var learner = Learner(seed)
-  while learner.progress.learned_count() < scored_words.size {
-    answer(edit learner, learner.round.instruction())
-    learner.apply(:next(seed + learner.scene_number))
-    learner.apply(:lose_sound)
-  }
-
-  learner
-}
-
 test "a listener with every star knows all 27 by ear within 165 scenes, if they never slip" (
   seed: u16,
 ) {
@@ -305,8 +227,7 @@ test "a listener with every star knows all 27 by ear within 165 scenes, if they 
     expect is_useful or not has_waited
     has_waited = not is_useful
     learner.apply(:hear)
-    answer(edit learner, learner.round.instruction())
-    learner.apply(:next(seed + count))
+    go_on(edit learner, seed: seed + count)
   }
 
   expect learner.progress.known_by_ear_count() == 27

@@ -3,9 +3,9 @@ import test_tabs { BrowserTab, css, open_tab }
 import ../drill/voice { Voice }
 import ../pages { Silence, carry, on_mat, resume }
 import ../rules/instruction { Instruction }
-import ../rules/learner
 import ../rules/samples { long_pipe, short_pipe }
 import ../rules/scene { Scene }
+import ../rules/workers
 
 table Control | label: Str {
   short_pile  | "Store: short pipe"
@@ -21,7 +21,7 @@ type Presses = List<Press> where it.size <= 6
 // The mat has a piece on it, which is a right answer.
 fn open_yard() -> BrowserTab {
   yard = Scene { stock: [short_pipe, long_pipe], landmarks: [] }
-  tab = resume(learner.facing(Instruction { thing: :pipe }, yard))
+  tab = resume(workers.facing(Instruction { thing: :pipe }, yard))
   carry(tab, "long pipe", "on the mat")
   tab
 }

@@ -2,8 +2,8 @@
 import test_tabs { BrowserTab, css }
 import ../drill/voice { Voice }
 import ../pages { Silence, carry, resume }
-import ../rules/learner
 import ../rules/samples { ladder_yard, longest }
+import ../rules/workers
 import ./layout { Point }
 
 with test_tabs, Voice = Silence {}
@@ -15,7 +15,7 @@ const patch = "in front of the scaffold"
 data Player { tab: BrowserTab, is_finger: Bool }
 
 fn open_yard() -> Player {
-  tab = resume(learner.facing(longest, ladder_yard))
+  tab = resume(workers.facing(longest, ladder_yard))
   is_finger = each(false, true)
   tab.resize(if is_finger { 390 } else { 1280 }, 800)
   Player { tab, is_finger }

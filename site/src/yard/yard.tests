@@ -3,10 +3,10 @@ import ../art/boxes { Edges, measure }
 import ../drill/voice { Voice }
 import ../pages { Order, Silence, carry, finish_scenes, read_order, resume, sentence, start }
 import ../rules/instruction { Instruction }
-import ../rules/learner { Learner }
 import ../rules/samples { ladder_yard, long_pipe, longest, short_pipe, small_bucket }
 import ../rules/scene { Piece, Scene }
 import ../rules/words { Thing }
+import ../rules/workers
 
 with test_tabs, Voice = Silence {}
 
@@ -62,7 +62,7 @@ test "what's drawn behind the mixer counts as behind it, on a desk or a phone" {
 test "a long or big piece is drawn much wider than a short or small one" {
   thing = Thing.all[each(0..Thing.all.size)]
   stock: List<Piece> = [Piece { thing, scale: :lesser }, Piece { thing, scale: :greater }]
-  tab = resume(learner.facing(Instruction { thing }, Scene { stock, landmarks: [] }))
+  tab = resume(workers.facing(Instruction { thing }, Scene { stock, landmarks: [] }))
   (greater, lesser) = if thing.shape == :slender { ("long", "short") } else { ("big", "small") }
   expect drawn_width(tab, "{greater} {thing.name}")
     > 1.5 * drawn_width(tab, "{lesser} {thing.name}")
@@ -85,7 +85,7 @@ fn open_yard(position: Size) -> (BrowserTab, List<Text>) {
   ]
   said = Instruction { thing: :pipe, relation: :behind, landmark: landmarks[0] }
   (
-    resume(learner.facing(said, Scene { stock, landmarks })),
+    resume(workers.facing(said, Scene { stock, landmarks })),
     landmarks.flat_map(it => places_by(it.name)),
   )
 }
@@ -141,12 +141,7 @@ fn expect_to_fit_sideways(tab: BrowserTab, selectors: [Str]) {
 
 test "on a phone held sideways, all of a scene shows, and each pile can be dragged to each patch" {
   set_time_limit(2m)
-  var worker = Learner(1)
-  while worker.round.exercise.focus != :landmark(:scaffold) {
-    learner.answer(edit worker, worker.round.instruction())
-    worker.apply(:next(worker.scene_number))
-  }
-
+  worker = workers.meeting(:landmark(:scaffold))
   tab = resume(worker)
   tab.resize(800, 360)
   expect tab.is_visible("New word") and tab.count(css(".landmark")) == 2
@@ -162,7 +157,7 @@ test "on a phone held sideways, all of a scene shows, and each pile can be dragg
 }
 
 test "so does a correction, with all three buttons" {
-  tab = resume(learner.facing(longest, ladder_yard))
+  tab = resume(workers.facing(longest, ladder_yard))
   tab.resize(800, 360)
   for _ in 0..3 { carry(tab, "short ladder", "left of the scaffold") }
   tab.click("Check")
