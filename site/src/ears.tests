@@ -1,9 +1,11 @@
 // What a worker earns by listening, on every screen that shows it.
-import test_tabs { BrowserTab, css, open_tab, wait }
+import test_tabs { BrowserTab, css, wait }
 import ./art/boxes { measure }
 import ./drill/voice { Voice }
+import ./old_saves/old_saves
 import ./pages {
-  Talker, carry, carry_out, go_to_office, heard, last_heard, nth_word, order_in, resume, written,
+  Talker, carry, carry_out, go_to_office, heard, last_heard, nth_word, order_in, resume,
+  resume_record, written,
 }
 import ./rules/samples { ladder_yard, longest }
 import ./rules/words { scored_words }
@@ -224,13 +226,8 @@ test "saying one word doesn't count as saying the instruction, though Listen the
   expect ear_credits(tab) == "two 1 pipe 3 bucket 0 behind 0 mixer 1 truck 0"
 }
 
-// The page saved this before it had blanks. One of four cones is on the truck.
-const saved_reader: [u8] = embed "saved_reader.json"
-
 fn open_saved_reader() -> BrowserTab {
-  tab = open_tab("/")
-  tab.store_file("workers/jomar", saved_reader)
-  tab.visit("/?screen=drill&worker=jomar")
+  tab = resume_record(old_saves.before_blanks)
   expect tab.texts(css(".score, .ear-score")) == ["★ 27 / 27", "0 known by ear"]
   expect written(tab) == "Put four big cones on the truck"
   for _ in 0..3 { carry(tab, "big cone", "on the truck") }

@@ -2,7 +2,8 @@
 import test_tabs { BrowserTab, css, open_tab, wait }
 import ./drill/voice { Voice }
 import ./pages {
-  Stage, Talker, carry, carry_out, heard, last_heard, order_in, record_of, resume, written,
+  Stage, Talker, carry, carry_out, heard, last_heard, order_in, record_of, resume, store_record,
+  stored_record, written,
 }
 import ./rules/learner { Learner }
 import ./rules/words { scored_words }
@@ -115,9 +116,9 @@ test "a tab that's left alone says nothing and saves nothing, whatever is dealt 
       :voice(now) => Voice.stage = now
     }
 
-    tab.store_file("workers/jomar", record_of(worker).bytes)
+    store_record(tab, record_of(worker))
     wait(4s)
-    expect tab.stored_file("workers/jomar")?.text() == record_of(worker)
+    expect stored_record(tab) == record_of(worker)
     expect heard().is_empty()
   }
 }

@@ -1,9 +1,8 @@
 // Wherever a name is entered, what can't be seen doesn't decide whether it's blank or taken.
-import json
 import test_tabs { BrowserTab, css, open_tab, role }
 import ./drill/voice { Voice }
 import ./hints/sheet
-import ./pages { Silence, enroll, open_hints, open_sheet, record_of }
+import ./pages { Silence, enroll, open_hints, open_sheet, record_of, store_record }
 import ./rules/learner { Learner }
 import ./rules/workers
 
@@ -72,8 +71,7 @@ test "workers who were saved with names that look alike, or blank, are all kept"
   tab = open_tab("/")
   saved = ["Ali", "Ali\u{200b}", "\u{200f}"]
   for id, name in saved {
-    fields = `"id":"` + "{id}" + `","language":"","name":"` + name + `","learner":`
-    tab.store_file("workers/{id}", (`{` + fields + json.encode(Learner(1)) + `}`).bytes)
+    store_record(tab, record_of(Learner(1), id: "{id}", name: name, language: ""), id: "{id}")
   }
 
   tab.reload()
@@ -137,8 +135,7 @@ test "workers who were saved with names that differ only in their spaces keep th
   tab = open_tab("/")
   saved = [("Ali Khan", workers.listening()), ("Ali  Khan", workers.reader(1))]
   for id, (name, played) in saved {
-    record = record_of(played).replace("jomar", "{id}").replace("Jomar", name)
-    tab.store_file("workers/{id}", record.bytes)
+    store_record(tab, record_of(played, id: "{id}", name: name), id: "{id}")
   }
 
   tab.reload()
@@ -158,7 +155,7 @@ test "such languages keep their own hints, even through a spreadsheet"
   open_sheet(tab, tab.downloads()[0].body)
   expect tab.is_visible("Read 2 hints.") and tab.count(css("option")) == 2
   for at, language in [tamil, spaced_tamil] {
-    tab.store_file("workers/jomar", record_of(Learner(1)).replace("Tagalog", language).bytes)
+    store_record(tab, record_of(Learner(1), language: language))
     tab.visit("/?screen=drill&worker=jomar")
     expect tab.texts(css(".hint")) == ["{at}"]
   }

@@ -1,6 +1,7 @@
 // Steps that the page tests share.
 import json
 import test_tabs { BrowserTab, css, open_tab, role }
+import ./crew { Worker }
 import ./drill/voice { Voice }
 import ./rules/learner { Learner }
 
@@ -55,15 +56,31 @@ pub fn start() -> BrowserTab {
   tab
 }
 
-// What's saved for that worker at this point.
-pub fn record_of(played: Learner) -> Text {
-  `{"id":"jomar","name":"Jomar","language":"Tagalog","learner":` + json.encode(played) + `}`
+// What's saved for a worker at this point, who is that same one unless it says otherwise.
+pub fn record_of(
+  played: Learner,
+  id: Str = "jomar",
+  name: Str = "Jomar",
+  language: Str = "Tagalog",
+) -> Text {
+  json.encode(Worker { id, name, language, learner: played })
 }
 
-// Opens the drill for the same worker, saved at this point.
-pub fn resume(played: Learner) -> BrowserTab {
+// The page takes this for another tab's save.
+pub fn store_record(tab: BrowserTab, record: Str, id: Str = "jomar") {
+  tab.store_file("workers/{id}", record.bytes)
+}
+
+pub fn stored_record(tab: BrowserTab) -> Text {
+  tab.stored_file("workers/jomar")?.text() else panic("the worker has been saved")
+}
+
+// Opens the drill for a worker who was saved at this point.
+pub fn resume(played: Learner) -> BrowserTab { resume_record(record_of(played)) }
+
+pub fn resume_record(record: Str) -> BrowserTab {
   tab = open_tab("/")
-  tab.store_file("workers/jomar", record_of(played).bytes)
+  store_record(tab, record)
   tab.visit("/?screen=drill&worker=jomar")
   tab
 }

@@ -1,8 +1,9 @@
 // A word's star, on every screen that shows it.
 import test_tabs { BrowserTab, css, open_tab }
 import ./drill/voice { Voice }
+import ./old_saves/old_saves
 import ./pages {
-  Order, Silence, carry_out, finish_scenes, go_to_office, read_order, sentence, start,
+  Order, Silence, carry_out, finish_scenes, go_to_office, read_order, sentence, start, store_record,
 }
 
 with test_tabs, Voice = Silence {}
@@ -72,11 +73,9 @@ test "the scene that a starred word is owed still comes, and a mistake in it tak
   expect office_figures(tab) == ["{after.size}", "mixer"]
 }
 
-const saved_worker: [u8] = embed "saved_worker.json"
-
 test "a worker who was saved with three credits, and a scene owed, has the star" {
   tab = open_tab("/")
-  tab.store_file("workers/jomar", saved_worker)
+  store_record(tab, old_saves.owed_a_scene)
   tab.reload()
   expect tab.texts(css("li small")) == ["★ 1 of 27"]
   tab.click("Jomar")

@@ -1,5 +1,7 @@
 import test_tabs { css, open_tab, wait }
-import ../pages { Silence, Talker, finish_scenes, heard, nth_word, resume, start, written }
+import ../pages {
+  Silence, Talker, finish_scenes, heard, nth_word, resume, start, stored_record, written,
+}
 import ../rules/workers
 
 test "each instruction is read out once, and when muted only on request"
@@ -63,6 +65,5 @@ test "with the browser's own voice, the instruction is soon either spoken or wri
     with test_tabs {
   tab = resume(workers.listening())
   wait(3100ms)
-  saved = tab.stored_file("workers/jomar")?.text() else ""
-  expect written(tab) == whole or saved.contains(`"is_spoken":true`)
+  expect written(tab) == whole or stored_record(tab).contains(`"is_spoken":true`)
 }

@@ -1,6 +1,6 @@
 import test_tabs { BrowserTab, css, open_tab, role }
 import ../drill/voice { Voice }
-import ../pages { Silence, go_to_office, record_of, resume }
+import ../pages { Silence, go_to_office, record_of, resume, store_record, stored_record }
 import ../rules/learner { Learner }
 
 with test_tabs, Voice = Silence {}
@@ -28,20 +28,15 @@ test "the office is told when its hints can't be read" {
 test "damage to anything that people have saved is reported, on either of the office's desks" {
   tab = office_with_saved_work()
   is_worker = each(false, true)
-  found = if is_worker {
-    tab.stored_file("workers/jomar")?.text()
+  saved = if is_worker {
+    stored_record(tab)
   } else {
-    tab.stored(:local, "hints")
+    tab.stored(:local, "hints") else panic("they've been saved")
   }
 
-  saved = found else panic("it has been saved")
   damaged: Text =
     each(saved.first_bytes(saved.size / 2), saved + "}", saved.replace(":\{", ":["), "[]", "")
-  if is_worker {
-    tab.store_file("workers/jomar", damaged.bytes)
-  } else {
-    tab.store(:local, "hints", damaged)
-  }
+  if is_worker { store_record(tab, damaged) } else { tab.store(:local, "hints", damaged) }
 
   tab.reload()
   tab.click(role(:tab, each("Workers", "Hints")))
@@ -56,14 +51,14 @@ test "the office says that there's nobody, or no mistake, only if it has read ev
 ) {
   tab = open_tab("/?screen=office")
   for id, saved in records {
-    whole = record_of(Learner(1)).replace("jomar", "{id}")
+    whole = record_of(Learner(1), id: "{id}")
     text: Text = match saved {
       :whole => whole
       :cut_short => whole.first_bytes(whole.size / 2)
       :of_another_shape => "[]"
     }
 
-    tab.store_file("workers/{id}", text.bytes)
+    store_record(tab, text, id: "{id}")
   }
 
   tab.reload()

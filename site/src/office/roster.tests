@@ -1,6 +1,6 @@
 import test_tabs { BrowserTab, css, open_tab }
 import ../drill/voice { Voice }
-import ../pages { Silence, carry, enroll, finish_scenes, go_to_office, resume, start }
+import ../pages { Silence, carry, enroll, finish_scenes, go_to_office, resume, start, store_record }
 import ../rules/samples { ladder_yard, longest }
 import ../rules/workers
 
@@ -69,7 +69,7 @@ test "a worker is removed only once that's confirmed" {
 
 test "a damaged record is reported, and costs nobody else their progress" {
   tab = office_with_two_workers()
-  tab.store_file("workers/damaged", "\{".bytes)
+  store_record(tab, "\{", id: "damaged")
   tab.reload()
   expect column(tab, 1) == ["Bilal", "Jomar"]
   expect tab.has_text(css(".alert"), "1 saved record couldn't be read")

@@ -2,9 +2,10 @@
 import test_tabs { BrowserTab, css, open_tab }
 import ../art/boxes { measure }
 import ../drill/voice { Voice }
+import ../old_saves/old_saves
 import ../pages {
-  Talker, carry, carry_out, enroll, go_to_office, last_heard, order_in, resume, sentence, start,
-  written,
+  Talker, carry, carry_out, enroll, go_to_office, last_heard, order_in, resume, resume_record,
+  sentence, start, store_record, stored_record, written,
 }
 import ../rules/instruction { Instruction }
 import ../rules/workers
@@ -42,17 +43,6 @@ fn play_to_card(tab: BrowserTab) -> Text {
   if card.is_empty() { play_to_card(tab) } else { card }
 }
 
-// The page saved this before it had Teach next. The worker has met the first 13 words, and has laid
-// two long planks in front of the truck, which is right.
-const saved_at_plank: [u8] = embed "saved_at_plank.json"
-
-fn open_at_plank() -> BrowserTab {
-  tab = open_tab("/")
-  tab.store_file("workers/jomar", saved_at_plank)
-  tab.visit("/?screen=drill&worker=jomar")
-  tab
-}
-
 test "a chosen word comes next as any new word does, and the course then goes on" {
   tab = start()
   answer_right(tab)
@@ -75,7 +65,7 @@ test "a chosen word comes next as any new word does, and the course then goes on
 }
 
 test "choosing leaves the scene in progress as it is, for a worker who was saved before" {
-  tab = open_at_plank()
+  tab = resume_record(old_saves.before_teach_next)
   expect written(tab) == "Put _ long planks in front of the truck"
   expect tab.texts(css(".score, .ear-score")) == ["★ 6 / 27", "4 known by ear"]
   before = tab.screen()
@@ -129,10 +119,10 @@ test "the list keeps its word while one that it needs is brought in" {
 }
 
 test "each worker's choice is their own, is saved, and can be changed or cleared" {
-  tab = open_at_plank()
+  tab = resume_record(old_saves.before_teach_next)
   tab.click("Check")
-  saved = tab.stored_file("workers/jomar")?.text() else panic("it has been saved")
-  tab.store_file("workers/zaid", saved.replace("jomar", "zaid").replace("Jomar", "Zaid").bytes)
+  twin = stored_record(tab).replace("jomar", "zaid").replace("Jomar", "Zaid")
+  store_record(tab, twin, id: "zaid")
   go_to_office(tab)
   tab.type(list, "bag")
   tab.type(list, "chain")
