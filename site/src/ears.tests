@@ -4,8 +4,9 @@ import ./art/boxes { measure }
 import ./drill/voice { Voice }
 import ./old_saves/old_saves
 import ./pages {
-  Talker, carry, carry_out, go_to_office, heard, last_heard, nth_word, order_in, resume,
-  resume_record, written,
+  Talker, blanked, carry, deliver_two_pipes, go_from_office_to_yard, go_to_office, hardest_words,
+  last_voiced, nth_word, obey_voice, office_column, resume, resume_record, voiced, whole,
+  word_cards, written,
 }
 import ./rules/samples { ladder_yard, longest }
 import ./rules/words { scored_words }
@@ -13,20 +14,12 @@ import ./rules/workers
 
 with test_tabs, Voice = Talker {}
 
-const whole = "Put two short pipes behind the mixer"
-
 // "Two", "pipe", "behind", "mixer", "bucket" and "truck" have stars, and "pipe" has two ear
 // credits.
 fn open_scene() -> BrowserTab {
   tab = resume(workers.listening())
-  expect written(tab) == "Put _ short _ _ the _" and heard() == [whole]
+  expect written(tab) == blanked and voiced() == [whole]
   tab
-}
-
-fn answer_right(tab: BrowserTab) {
-  for _ in 0..2 { carry(tab, "short pipe", "behind the mixer") }
-  tab.click("Check")
-  expect tab.is_visible("Next") and written(tab) == whole
 }
 
 fn praise(tab: BrowserTab) -> List<Text> { tab.texts(css(".praise li, .praise p")) }
@@ -46,7 +39,7 @@ fn totals(tab: BrowserTab) -> List<Text> {
   tab.click("My words")
   own = tab.texts(css(".ear-score, .total.by-ear"))
   go_to_office(tab)
-  own + tab.texts(css("tbody tr > :nth-child(5)"))
+  own + office_column(tab, "Known by ear")
 }
 
 test "a right answer earns an ear credit for each blank, and a third makes a word known by ear" {
@@ -55,7 +48,7 @@ test "a right answer earns an ear credit for each blank, and a third makes a wor
   tab.click("Listen")
   tab.click("Listen")
   wait(1m)
-  answer_right(tab)
+  deliver_two_pipes(tab)
   expect praise(tab) == [
     "two ★ +1 by ear",
     "short +1",
@@ -80,13 +73,13 @@ test "a fourth ear credit isn't news, and shows as three" {
 test "a listener with every star knows every word only once the 27th is known by ear" {
   var worker = workers.listening_to(longest, ladder_yard, 2)
   workers.give_ear_credit(edit worker, scored_words.filter(word => word != :thing(:ladder)))
-  (is_heard, is_listening, known, said) = each(
+  (stays_blank, is_listening, known, said) = each(
     (false, true, 26, "You can read every word!"),
     (true, true, 27, "You know every word!"),
     (false, false, 26, "You know every word!"),
   )
 
-  if not is_heard { worker.apply(:open_blank(:thing(:ladder))) }
+  if not stays_blank { worker.apply(:open_blank(:thing(:ladder))) }
   worker.apply(:set_listening(is_listening))
   tab = resume(worker)
   for _ in 0..3 { carry(tab, "short ladder", "in front of the scaffold") }
@@ -111,10 +104,10 @@ test "an opened blank stays open after a reload, and earns ordinary credit unles
   tab = open_scene()
   tab.click(nth_word(5))
   tab.reload()
-  expect written(tab) == "Put _ short _ behind the _" and heard() == [whole, "behind", whole]
+  expect written(tab) == "Put _ short _ behind the _" and voiced() == [whole, "behind", whole]
   is_looked_up = each(false, true)
   if is_looked_up { tab.click("behind") }
-  answer_right(tab)
+  deliver_two_pipes(tab)
   expect praise(tab).filter(line => line.starts_with("behind"))
     == if is_looked_up { [] } else { ["behind ★"] }
   expect praise(tab).size == if is_looked_up { 5 } else { 6 }
@@ -128,23 +121,22 @@ test "a mistake on a blank takes its star and its ear credits, and it's written 
   expect written(tab) == whole and tab.texts(css(".missed")) == ["pipes"]
   expect tab.texts(css(".taken strong")) == ["plank"]
   tab.click("Clear")
-  answer_right(tab)
+  deliver_two_pipes(tab)
   expect praise(tab).is_empty()
   expect ear_credits(tab) == "two 0 bucket 0 behind 0 mixer 0 truck 0"
 
   tab.click("Next")
-  expect tab.texts(css(".word-card small, .word-card strong")) == ["Remember", "pipe"]
+  expect word_cards(tab) == "Remember pipe"
   starred = ["two", "behind", "mixer", "truck"]
-  said = last_heard().words().list().map(word => if starred.has(word) { "_" } else { Text(word) })
+  said = last_voiced().words().list().map(word => if starred.has(word) { "_" } else { Text(word) })
   expect written(tab) == said.join(" ") and written(tab).contains("pipe")
-  go_to_office(tab)
-  expect tab.texts(css("ol li")) == ["pipe 1 worker, 1 mistake"]
+  expect hardest_words(tab) == ["pipe 1 worker, 1 mistake"]
 }
 
 test "a hedge earns ear credits only for the blanks that earn credit" {
   tab = open_scene()
   carry(tab, "short pipe", "in front of the mixer")
-  answer_right(tab)
+  deliver_two_pipes(tab)
   expect tab.texts(css("h1 .earned")) == ["short", "pipes", "mixer"]
   expect tab.texts(css("h1 .missed")) == ["behind"]
   expect ear_credits(tab) == "two 0 pipe 3 bucket 0 mixer 1 truck 0"
@@ -158,7 +150,7 @@ test "a cover that's lifted opens its blank, and costs that word alone" {
   tab.click("Look up mixer")
   tab.click("To the yard")
   expect written(tab) == "Put _ short _ _ the mixer"
-  answer_right(tab)
+  deliver_two_pipes(tab)
   expect praise(tab) == [
     "two ★ +1 by ear",
     "short +1",
@@ -169,7 +161,7 @@ test "a cover that's lifted opens its blank, and costs that word alone" {
 }
 
 fn expect_ordinary_credit_alone(tab: BrowserTab) {
-  answer_right(tab)
+  deliver_two_pipes(tab)
   expect praise(tab) == ["two ★", "short +1", "pipe ★", "behind ★", "mixer ★"]
   expect ear_credits(tab) == "two 0 pipe 2 bucket 0 behind 0 mixer 0 truck 0"
 }
@@ -198,9 +190,9 @@ test "it's the same with a voice that fails or is silent" {
 fn expect_blanks_again(tab: BrowserTab) {
   tab.click("Next")
   while not ["two", "pipe", "behind", "mixer", "bucket", "truck"].any(
-    it => last_heard().contains(it)
+    it => last_voiced().contains(it)
   ) {
-    carry_out(tab, order_in(last_heard()))
+    obey_voice(tab)
     tab.click("Next")
   }
 
@@ -222,7 +214,7 @@ test "saying one word doesn't count as saying the instruction, though Listen the
   expect written(tab) == "Put _ short _ behind the _"
   if each(false, true) { return expect_ordinary_credit_alone(tab) }
   tab.click("Listen")
-  answer_right(tab)
+  deliver_two_pipes(tab)
   expect ear_credits(tab) == "two 1 pipe 3 bucket 0 behind 0 mixer 1 truck 0"
 }
 
@@ -242,7 +234,7 @@ test "a worker who was saved with every star comes to know them all by ear, just
   for _ in 0..165 {
     tab.click("Next")
     expect written(tab).replace("_ ", "") == "Put the _"
-    carry_out(tab, order_in(last_heard()))
+    obey_voice(tab)
     if tab.texts(css(".ear-score")) == ["27 known by ear"] { break }
     expect headline(tab) == "You can read every word!"
   }
@@ -255,12 +247,11 @@ test "with listening turned off by the office, they see no blank and earn no ear
   tab = open_saved_reader()
   go_to_office(tab)
   tab.click("Listening for Jomar")
-  tab.click("Jomar")
-  tab.click("To the yard")
+  go_from_office_to_yard(tab, "Jomar")
   for _ in 0..5 {
     tab.click("Next")
-    expect written(tab) == last_heard()
-    carry_out(tab, order_in(last_heard()))
+    expect written(tab) == last_voiced()
+    obey_voice(tab)
   }
 
   expect ear_credits(tab).words().list().count(it => it == "0") == 27

@@ -2,8 +2,8 @@
 import test_tabs { BrowserTab, css, open_tab, wait }
 import ./drill/voice { Voice }
 import ./pages {
-  Stage, Talker, carry, carry_out, heard, last_heard, order_in, record_of, resume, store_record,
-  stored_record, written,
+  Stage, Talker, carry, last_voiced, obey_voice, order_in, record_of, resume, store_record,
+  stored_record, voiced, written,
 }
 import ./rules/learner { Learner }
 import ./rules/words { scored_words }
@@ -32,10 +32,10 @@ test "a forgotten tab doesn't say the next instruction, and its blanks earn ear 
   tab.click("Next")
   wait(4s)
   forgotten.show()
-  expect heard().size == 1 and last_heard().contains("pipe")
+  expect voiced().size == 1 and last_voiced().contains("pipe")
   expect has_only_blanks(tab) and has_only_blanks(forgotten)
 
-  carry_out(tab, order_in(last_heard()))
+  obey_voice(tab)
   expect tab.texts(css(".praise li")).has("pipe ★ +1 by ear")
 }
 
@@ -43,26 +43,26 @@ test "Next speaks in whichever tab it's pressed, and so do Listen, a word and a 
   first = resume(about_to_hear_pipe())
   second = open_tab(first.address())
   second.click("Next")
-  carry_out(second, order_in(last_heard()))
+  obey_voice(second)
   first.click("Next")
   wait(4s)
-  expect heard().size == 2 and has_only_blanks(second)
+  expect voiced().size == 2 and has_only_blanks(second)
 
-  instruction = last_heard()
+  instruction = last_voiced()
   second.click("Listen")
   second.click("the")
   second.reload()
-  expect heard()[2..] == [instruction, "the", instruction]
+  expect voiced()[2..] == [instruction, "the", instruction]
 }
 
 test "a voice that fails in the tab where Next is pressed opens that scene's blanks in both" {
   first = resume(about_to_hear_pipe())
   second = open_tab(first.address())
   second.click("Next")
-  carry_out(second, order_in(last_heard()))
+  obey_voice(second)
   Voice.first = :broken
   first.click("Next")
-  expect written(first) == last_heard() and written(second) == last_heard()
+  expect written(first) == last_voiced() and written(second) == last_voiced()
 }
 
 test "Mute opens the blanks from a tab that was following, and so does playing there while muted" {
@@ -75,11 +75,11 @@ test "Mute opens the blanks from a tab that was following, and so does playing t
   } else {
     follower.store(:local, "muted", "true")
     expect has_only_blanks(follower)
-    order = order_in(last_heard())
+    order = order_in(last_voiced())
     carry(follower, "{order.size} {order.thing}", order.place)
   }
 
-  expect heard() == [written(follower)]
+  expect voiced() == [written(follower)]
 }
 
 table Screen | query: Str {
@@ -119,6 +119,6 @@ test "a tab that's left alone says nothing and saves nothing, whatever is dealt 
     store_record(tab, record_of(worker))
     wait(4s)
     expect stored_record(tab) == record_of(worker)
-    expect heard().is_empty()
+    expect voiced().is_empty()
   }
 }

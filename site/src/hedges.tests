@@ -2,7 +2,7 @@
 import json
 import test_tabs { BrowserTab, css }
 import ./drill/voice { Voice }
-import ./pages { Silence, carry, go_to_office, resume }
+import ./pages { Silence, carry, deliver_two_pipes, hardest_words, resume }
 import ./rules/learner { Learner }
 import ./rules/round { Move }
 import ./rules/samples { before_mixer, behind_mixer, busy_yard, short_pipe, two_short_pipes }
@@ -19,12 +19,6 @@ fn open_scene() -> BrowserTab {
   tab
 }
 
-fn answer_right(tab: BrowserTab) {
-  for _ in 0..2 { carry(tab, "short pipe", "behind the mixer") }
-  tab.click("Check")
-  expect tab.is_visible("Next")
-}
-
 fn marked(tab: BrowserTab) -> List<Text> { tab.texts(css("h1 .missed")) }
 
 fn earned(tab: BrowserTab) -> List<Text> { tab.texts(css("h1 .earned")) }
@@ -35,15 +29,10 @@ fn strip(tab: BrowserTab) -> Text { tab.texts(css(".coach small, .coach strong")
 // He tilts his head.
 fn is_foreman_puzzled(tab: BrowserTab) -> Bool { tab.count(css(".foreman [transform]")) > 0 }
 
-fn hardest_words(tab: BrowserTab) -> List<Text> {
-  go_to_office(tab)
-  tab.texts(css("ol li"))
-}
-
 test "a hedge on another side earns its credit, but the place is corrected and recorded" {
   tab = open_scene()
   carry(tab, "short pipe", "in front of the mixer")
-  answer_right(tab)
+  deliver_two_pipes(tab)
   for _ in 0..2 {
     expect strip(tab) == "✓ I said behind ✗ Not in front of"
     expect marked(tab) == ["behind"] and earned(tab) == ["short", "pipes", "mixer"]
@@ -59,7 +48,7 @@ test "a hedge on another side earns its credit, but the place is corrected and r
 test "a hedge behind the other landmark marks the landmark alone" {
   tab = open_scene()
   carry(tab, "short pipe", "behind the truck")
-  answer_right(tab)
+  deliver_two_pipes(tab)
   expect strip(tab) == "✓ I said mixer ✗ Not truck"
   expect marked(tab) == ["mixer"] and earned(tab) == ["short", "pipes", "behind"]
   expect hardest_words(tab) == ["mixer 1 worker, 1 mistake"]
@@ -68,7 +57,7 @@ test "a hedge behind the other landmark marks the landmark alone" {
 test "a hedge in front of the other landmark is a mistake for each of the two words" {
   tab = open_scene()
   carry(tab, "short pipe", "in front of the truck")
-  answer_right(tab)
+  deliver_two_pipes(tab)
   expect marked(tab) == ["behind", "mixer"] and earned(tab) == ["short", "pipes"]
   expect strip(tab) == "✓ I said behind ✗ Not in front of"
   tab.click(css("h1 button", text: "mixer"))
@@ -79,7 +68,7 @@ test "a hedge in front of the other landmark is a mistake for each of the two wo
 test "a stray of the wrong size is no hedge" {
   tab = open_scene()
   carry(tab, "long pipe", "in front of the mixer")
-  answer_right(tab)
+  deliver_two_pipes(tab)
   expect strip(tab) == "Good job!" and not is_foreman_puzzled(tab)
   expect marked(tab).is_empty() and earned(tab) == ["pipes", "mixer"]
   expect hardest_words(tab).is_empty()
@@ -90,7 +79,7 @@ test "pieces that are left over from a refusal are no hedge" {
   for _ in 0..2 { carry(tab, "short pipe", "in front of the mixer") }
   tab.click("Check")
   expect not tab.is_visible("Next")
-  answer_right(tab)
+  deliver_two_pipes(tab)
   expect strip(tab) == "Good job!"
   expect marked(tab).is_empty() and earned(tab).is_empty()
   expect hardest_words(tab) == ["behind 1 worker, 1 mistake"]

@@ -3,7 +3,7 @@ import test_tabs { BrowserTab, css }
 import ./drill/voice { Voice }
 import ./hints/sheet
 import ./pages {
-  Order, Talker, carry, carry_out, go_to_office, last_heard, order_in, resume, sentence,
+  Order, Talker, carry, carry_out, go_to_office, last_voiced, nth_word, order_in, resume, sentence,
 }
 import ./rules/learner { Learner }
 import ./rules/words { Thing, Word, scored_words }
@@ -50,7 +50,7 @@ fn praised(tab: BrowserTab, selector: Str) -> List<Text> {
   tab.texts(css(selector)).map(it => Text(it.replace(" +1 by ear", "").cut_last(' ').0)).sorted()
 }
 
-fn go_to_yard(tab: BrowserTab) {
+fn leave_my_words(tab: BrowserTab) {
   if tab.is_visible("To the yard") { tab.click("To the yard") }
 }
 
@@ -62,8 +62,8 @@ fn act(tab: BrowserTab, action: Action, asked: [Word], order: Order) {
       tab.click("Jomar")
     }
     :tap_in_sentence(position) => {
-      go_to_yard(tab)
-      tab.click(css("h1 button:nth-of-type({position % tab.count(css("h1 button")) + 1})"))
+      leave_my_words(tab)
+      tab.click(nth_word(position % tab.count(css("h1 button")) + 1))
     }
     :tap_in_my_words(position) => {
       tab.click("My words")
@@ -72,7 +72,7 @@ fn act(tab: BrowserTab, action: Action, asked: [Word], order: Order) {
     }
     :reload => tab.reload()
     :answer_wrong => {
-      go_to_yard(tab)
+      leave_my_words(tab)
       others = Thing.all.filter(thing => thing.name != order.thing)
       pieces = others.flat_map(thing => ["long {thing.name}", "big {thing.name}"])
       piece = pieces.first_where(it => tab.is_visible("Store: {it}")) else panic("there's a decoy")
@@ -92,7 +92,7 @@ test "a first answer earns just the words that were never shown, and by ear thos
   if not has_voice { Voice.first = :broken }
   tab = start_after(head_start)
   for actions in scenes {
-    (asked, order) = (words_in(last_heard()), order_in(last_heard()))
+    (asked, order) = (words_in(last_voiced()), order_in(last_voiced()))
     var unwritten = asked.filter(word => not words_in(sentence(tab)).has(word))
     expect has_voice or unwritten.is_empty()
     var unaided = asked.filter(word => not on_show(tab, [word]).has(word))
@@ -110,7 +110,7 @@ test "a first answer earns just the words that were never shown, and by ear thos
       unaided.retain(word => action != :answer_wrong and not shown.has(word))
     }
 
-    go_to_yard(tab)
+    leave_my_words(tab)
     carry_out(tab, order)
     expect praised(tab, ".praise li") == unaided.map(word => word.text()).sorted()
     expect praised(tab, ".praise li:has(.by-ear)") == unwritten.map(word => word.text()).sorted()

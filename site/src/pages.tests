@@ -41,7 +41,12 @@ pub Talker is Voice {
   }
 }
 
-pub fn heard() -> List<Text> { Voice.say.calls.map(call => call.args.text) }
+// Each text that the voice has been given, whether or not it could say it.
+pub fn voiced() -> List<Text> { Voice.say.calls.map(call => call.args.text) }
+
+pub fn last_voiced() -> Text {
+  voiced().last() else panic("the voice has been given nothing")
+}
 
 pub fn enroll(tab: BrowserTab, name: Str, language: Str) {
   tab.type("Your name", name)
@@ -102,6 +107,24 @@ pub fn go_to_office(tab: BrowserTab) {
   tab.click("Office")
 }
 
+// The office's table links to My words, which leads to the drill.
+pub fn go_from_office_to_yard(tab: BrowserTab, name: Str) {
+  tab.click(name)
+  tab.click("To the yard")
+}
+
+// The cells under this heading in the office's table.
+pub fn office_column(tab: BrowserTab, heading: Str) -> List<Text> {
+  position = tab.texts(css("thead th")).find(heading) else panic("the table has no such column")
+  tab.texts(css("tbody tr > :nth-child({position + 1})"))
+}
+
+// Goes to the office, and reads its list.
+pub fn hardest_words(tab: BrowserTab) -> List<Text> {
+  go_to_office(tab)
+  tab.texts(css("ol li"))
+}
+
 // This uses the keys, since a pointer in the yard needs a real browser, which is much slower.
 pub fn carry(tab: BrowserTab, piece: Str, place: Str) {
   tab.press_in("Store: {piece}", "enter")
@@ -119,13 +142,15 @@ pub fn written(tab: BrowserTab) -> Text {
 
 pub fn nth_word(position: Int) -> Text { css("h1 button:nth-of-type({position})") }
 
+// The strip's cards without their hints, as in "New word bucket", or "" if it has none.
+pub fn word_cards(tab: BrowserTab) -> Text {
+  tab.texts(css(".word-card small, .word-card strong")).join(" ")
+}
+
 // An instruction as a person reads or hears it, with no help from the page's own code.
 pub data Order { count: Int, size: Text, thing: Text, place: Text }
 
 pub fn read_order(tab: BrowserTab) -> Order { order_in(sentence(tab)) }
-
-// What the voice said last.
-pub fn last_heard() -> Text { heard().last() else panic("nothing has been said") }
 
 pub fn order_in(text: Str) -> Order {
   said = text.lower_ascii().replace(",", "")
@@ -153,9 +178,23 @@ pub fn carry_out(tab: BrowserTab, order: Order) {
   tab.click("Check")
 }
 
+// Answers right, going just by what the voice was given last.
+pub fn obey_voice(tab: BrowserTab) { carry_out(tab, order_in(last_voiced())) }
+
 pub fn finish_scenes(tab: BrowserTab, count: Int) {
   for _ in 0..count {
     carry_out(tab, read_order(tab))
     tab.click("Next")
   }
+}
+
+// How `samples.two_short_pipes` is written in full, and how it's written for `workers.listening()`.
+pub const whole = "Put two short pipes behind the mixer"
+pub const blanked = "Put _ short _ _ the _"
+
+// Answers that instruction right, which finishes the scene and leaves no blank.
+pub fn deliver_two_pipes(tab: BrowserTab) {
+  for _ in 0..2 { carry(tab, "short pipe", "behind the mixer") }
+  tab.click("Check")
+  expect tab.is_visible("Next") and written(tab) == whole
 }

@@ -3,7 +3,8 @@ import test_tabs { BrowserTab, css, open_tab }
 import ./drill/voice { Voice }
 import ./old_saves/old_saves
 import ./pages {
-  Order, Silence, carry_out, finish_scenes, go_to_office, read_order, sentence, start, store_record,
+  Order, Silence, carry_out, finish_scenes, go_to_office, office_column, read_order, sentence,
+  start, store_record,
 }
 
 with test_tabs, Voice = Silence {}
@@ -40,10 +41,9 @@ fn learned_in_my_words(tab: BrowserTab) -> List<Text> {
   learned
 }
 
-// "Words learned" and "Mixed up now".
 fn office_figures(tab: BrowserTab) -> List<Text> {
   go_to_office(tab)
-  tab.texts(css("tbody tr > :is(:nth-child(4), :nth-child(6))"))
+  office_column(tab, "Words learned") + office_column(tab, "Mixed up now")
 }
 
 test "a word has its star everywhere at its third credit, even if it's still owed a scene" {

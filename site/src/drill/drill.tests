@@ -2,6 +2,7 @@ import test_tabs { BrowserTab, css }
 import ./voice { Voice }
 import ../pages {
   Order, Silence, carry, carry_out, finish_scenes, on_mat, read_order, resume, sentence, start,
+  word_cards,
 }
 import ../rules/instruction { Instruction }
 import ../rules/judge { Mistake }
@@ -128,19 +129,15 @@ fn remember_one() -> BrowserTab {
   ]
 
   tab = resume(workers.reminded(said, busy_yard, owed))
-  expect sentence(tab) == "One pipe behind the mixer" and word_card(tab) == "Remember one"
+  expect sentence(tab) == "One pipe behind the mixer" and word_cards(tab) == "Remember one"
   tab
-}
-
-fn word_card(tab: BrowserTab) -> Text {
-  tab.texts(css(".word-card small, .word-card strong")).join(" ")
 }
 
 // Mends the answer, and returns the word card that the next scene starts with.
 fn next_reminder(tab: BrowserTab) -> Text {
   if tab.is_enabled("Clear") { tab.click("Clear") }
   finish_scenes(tab, 1)
-  word_card(tab)
+  word_cards(tab)
 }
 
 test "a word that's right in its hinted scene loses the hint, though another word is wrong" {

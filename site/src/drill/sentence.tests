@@ -1,15 +1,14 @@
 import test_tabs { BrowserTab, css, open_tab }
 import ../art/boxes { measure }
-import ../pages { Talker, carry, heard, nth_word, resume, written }
+import ../pages {
+  Talker, blanked, carry, deliver_two_pipes, nth_word, resume, voiced, whole, written,
+}
 import ../rules/samples { ladder_yard, longest }
 import ../rules/words { scored_words }
 import ../rules/workers
 import ./voice { Voice }
 
 with test_tabs, Voice = Talker {}
-
-const blanked = "Put _ short _ _ the _"
-const whole = "Put two short pipes behind the mixer"
 
 // A worker with every star, whose sentence has "in front of" and four other blanks.
 fn open_five_blanks() -> BrowserTab {
@@ -66,7 +65,7 @@ test "a tap writes a blank's word and says it, and only a second tap shows its m
   tab = resume(workers.listening())
   expect written(tab) == blanked and tab.has_text(css(".tips"), "Listen, or")
   tab.press_in(nth_word(5), "enter")
-  expect written(tab) == "Put _ short _ behind the _" and heard() == [whole, "behind"]
+  expect written(tab) == "Put _ short _ behind the _" and voiced() == [whole, "behind"]
   expect tab.is_focused("behind") and tab.count(css(".word-picture, .hint")) == 0
 
   tab.click("behind")
@@ -80,7 +79,7 @@ test "moving pieces and pressing Listen leave the blanks" {
   tab.click("Clear")
   tab.click("Listen")
   tab.click("Listen")
-  expect written(tab) == blanked and heard() == [whole, whole, whole]
+  expect written(tab) == blanked and voiced() == [whole, whole, whole]
 }
 
 test "muting opens the blanks for good, in the yard, in My words or in another tab" {
@@ -105,9 +104,8 @@ test "a scene that's resumed or dealt while the sound is muted has no blanks" {
   tab.click("Jomar")
   expect written(tab) == whole
 
-  for _ in 0..2 { carry(tab, "short pipe", "behind the mixer") }
-  tab.click("Check")
+  deliver_two_pipes(tab)
   tab.click("Next")
   tab.click("Mute")
-  expect not written(tab).contains("_") and heard().size == 1
+  expect not written(tab).contains("_") and voiced().size == 1
 }

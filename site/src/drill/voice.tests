@@ -1,6 +1,7 @@
 import test_tabs { css, open_tab, wait }
 import ../pages {
-  Silence, Talker, finish_scenes, heard, nth_word, resume, start, stored_record, written,
+  Silence, Talker, blanked, finish_scenes, nth_word, resume, start, stored_record, voiced, whole,
+  written,
 }
 import ../rules/workers
 
@@ -8,18 +9,15 @@ test "each instruction is read out once, and when muted only on request"
     with test_tabs, Voice = Silence {} {
   tab = start()
   finish_scenes(tab, 1)
-  expect heard() == ["Pipe", "Bucket"]
+  expect voiced() == ["Pipe", "Bucket"]
 
   tab.click("Mute")
   finish_scenes(tab, 1)
   tab.click("Pipe")
-  expect heard().size == 2
+  expect voiced().size == 2
   tab.click("Listen")
-  expect heard() == ["Pipe", "Bucket", "Pipe"]
+  expect voiced() == ["Pipe", "Bucket", "Pipe"]
 }
-
-const blanked = "Put _ short _ _ the _"
-const whole = "Put two short pipes behind the mixer"
 
 test "a voice that's silent has three seconds, however often Listen is pressed"
     with test_tabs, Voice = Talker { first: :silent } {

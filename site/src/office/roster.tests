@@ -1,6 +1,9 @@
 import test_tabs { BrowserTab, css, open_tab }
 import ../drill/voice { Voice }
-import ../pages { Silence, carry, enroll, finish_scenes, go_to_office, resume, start, store_record }
+import ../pages {
+  Silence, carry, enroll, finish_scenes, go_from_office_to_yard, go_to_office, office_column,
+  resume, start, store_record,
+}
 import ../rules/samples { ladder_yard, longest }
 import ../rules/workers
 
@@ -19,21 +22,26 @@ fn office_with_two_workers() -> BrowserTab {
   tab
 }
 
-fn column(tab: BrowserTab, number: Int) -> List<Text> {
-  tab.texts(css("tbody tr > :nth-child({number})"))
-}
-
 test "an empty office says so" {
   tab = open_tab("/?screen=office")
   expect tab.is_visible("Nobody has started the drill on this device yet.")
   expect tab.is_visible("No word has been misunderstood yet.")
 }
 
+test "the table's columns are in this order" {
+  expect office_with_two_workers().texts(css("thead th")) == [
+    "Name", "Language", "Scenes done", "Words learned", "Known by ear", "Mixed up now",
+    "Teach next", "Listening", "Remove",
+  ]
+}
+
 test "the office sees each worker's figures, and the words that trip them" {
   tab = office_with_two_workers()
-  expect column(tab, 1) == ["Bilal", "Jomar"]
-  expect column(tab, 3) == ["1", "2"] and column(tab, 4) == ["0", "0"]
-  expect column(tab, 5) == ["0", "0"] and column(tab, 6) == ["bucket", ""]
+  expect office_column(tab, "Name") == ["Bilal", "Jomar"]
+  expect office_column(tab, "Scenes done") == ["1", "2"]
+  expect office_column(tab, "Words learned") == ["0", "0"]
+  expect office_column(tab, "Known by ear") == ["0", "0"]
+  expect office_column(tab, "Mixed up now") == ["bucket", ""]
   expect tab.texts(css("ol strong")) == ["bucket"]
   expect tab.texts(css("ol small")) == ["1 worker, 1 mistake"]
 }
@@ -41,8 +49,7 @@ test "the office sees each worker's figures, and the words that trip them" {
 test "a worker's language can be changed" {
   tab = office_with_two_workers()
   tab.type("Language of Bilal", "Arabic")
-  tab.click("Bilal")
-  tab.click("To the yard")
+  go_from_office_to_yard(tab, "Bilal")
   expect tab.texts(css(".hint")) == ["دلو", "ماسورة"]
 }
 
@@ -60,18 +67,19 @@ test "a worker is removed only once that's confirmed" {
   tab = office_with_two_workers()
   tab.click("Remove Bilal")
   tab.press("escape")
-  expect column(tab, 1) == ["Bilal", "Jomar"]
+  expect office_column(tab, "Name") == ["Bilal", "Jomar"]
   tab.click("Remove Bilal")
   tab.click(css("dialog .danger"))
   tab.reload()
-  expect column(tab, 1) == ["Jomar"] and tab.is_visible("No word has been misunderstood yet.")
+  expect office_column(tab, "Name") == ["Jomar"]
+    and tab.is_visible("No word has been misunderstood yet.")
 }
 
 test "a damaged record is reported, and costs nobody else their progress" {
   tab = office_with_two_workers()
   store_record(tab, "\{", id: "damaged")
   tab.reload()
-  expect column(tab, 1) == ["Bilal", "Jomar"]
+  expect office_column(tab, "Name") == ["Bilal", "Jomar"]
   expect tab.has_text(css(".alert"), "1 saved record couldn't be read")
 }
 
@@ -80,8 +88,9 @@ test "the office counts the same learned words as the worker sees" {
   finish_scenes(tab, 16)
   score = tab.texts(css(".score"))
   go_to_office(tab)
-  expect column(tab, 3) == ["16"] and column(tab, 4) != ["0"]
-  expect score == ["★ {column(tab, 4)[0]} / 27"]
+  expect office_column(tab, "Scenes done") == ["16"]
+  expect office_column(tab, "Words learned") != ["0"]
+  expect score == ["★ {office_column(tab, "Words learned")[0]} / 27"]
 }
 
 test "the office can sort its workers by the words that they know by ear" {
@@ -89,9 +98,10 @@ test "the office can sort its workers by the words that they know by ear" {
   tab.click("Change worker")
   enroll(tab, "Zaid", "Urdu")
   go_to_office(tab)
-  expect column(tab, 1) == ["Jomar", "Zaid"] and column(tab, 5) == ["27", "0"]
+  expect office_column(tab, "Name") == ["Jomar", "Zaid"]
+  expect office_column(tab, "Known by ear") == ["27", "0"]
   tab.click("Known by ear")
-  expect column(tab, 1) == ["Zaid", "Jomar"]
+  expect office_column(tab, "Name") == ["Zaid", "Jomar"]
   tab.click("Known by ear")
-  expect column(tab, 1) == ["Jomar", "Zaid"]
+  expect office_column(tab, "Name") == ["Jomar", "Zaid"]
 }

@@ -4,8 +4,8 @@ import ../art/boxes { measure }
 import ../drill/voice { Voice }
 import ../old_saves/old_saves
 import ../pages {
-  Talker, carry, carry_out, enroll, go_to_office, last_heard, order_in, resume, resume_record,
-  sentence, start, store_record, stored_record, written,
+  Talker, carry, enroll, go_from_office_to_yard, go_to_office, last_voiced, obey_voice, resume,
+  resume_record, sentence, start, store_record, stored_record, word_cards, written,
 }
 import ../rules/instruction { Instruction }
 import ../rules/workers
@@ -23,36 +23,29 @@ fn choices(tab: BrowserTab) -> List<Text> {
 
 fn open_office() -> BrowserTab { open_tab("/?screen=office") }
 
-fn go_to_yard(tab: BrowserTab, name: Str) {
-  tab.click(name)
-  tab.click("To the yard")
-}
-
-fn answer_right(tab: BrowserTab) { carry_out(tab, order_in(last_heard())) }
-
-// Presses Next, and returns the strip's card, as in "New word bucket", or "" if it has none.
+// Presses Next, and returns the strip's card.
 fn next_card(tab: BrowserTab) -> Text {
   tab.click("Next")
-  tab.texts(css(".word-card small, .word-card strong")).join(" ")
+  word_cards(tab)
 }
 
 // Answers the scene in progress, and each after it until one has a card.
 fn play_to_card(tab: BrowserTab) -> Text {
-  answer_right(tab)
+  obey_voice(tab)
   card = next_card(tab)
   if card.is_empty() { play_to_card(tab) } else { card }
 }
 
 test "a chosen word comes next as any new word does, and the course then goes on" {
   tab = start()
-  answer_right(tab)
+  obey_voice(tab)
   go_to_office(tab)
   tab.type(list, "ladder")
-  go_to_yard(tab, "Jomar")
+  go_from_office_to_yard(tab, "Jomar")
   expect next_card(tab) == "New word ladder" and sentence(tab) == "Ladder"
   expect tab.count(css(".word-picture[data-word=ladder]")) == 1
   expect tab.texts(css(".hint")) == ["hagdan"]
-  answer_right(tab)
+  obey_voice(tab)
   expect tab.is_visible("Good job!") and tab.count(css(".praise li")) == 0
 
   go_to_office(tab)
@@ -82,7 +75,7 @@ test "choosing leaves the scene in progress as it is, for a worker who was saved
   expect next_card(tab) == "New word cabin"
   expect choices(office) == ["Usual order"] and not offered(office).has("cabin")
   starred = ["pipe", "pipes", "bucket", "buckets", "one", "two", "behind"]
-  said = last_heard().words().list().map(word => if starred.has(word) { "_" } else { Text(word) })
+  said = last_voiced().words().list().map(word => if starred.has(word) { "_" } else { Text(word) })
   expect written(tab) == said.join(" ")
   expect written(tab).starts_with("Put _ ") and written(tab).ends_with(" the cabin")
   expect play_to_card(tab) == "New word three"
@@ -91,19 +84,19 @@ test "choosing leaves the scene in progress as it is, for a worker who was saved
 test "an owed scene goes first, and the chosen word comes while the owed one rests" {
   tab = start()
   expect play_to_card(tab) == "New word bucket" and sentence(tab) == "Bucket"
-  answer_right(tab)
+  obey_voice(tab)
   expect next_card(tab) == "" and sentence(tab) == "Pipe"
   carry(tab, "big bucket", "on the mat")
   tab.click("Check")
   tab.click("Clear")
-  answer_right(tab)
+  obey_voice(tab)
 
   office = open_office()
   office.type(list, "five")
   expect next_card(tab) == "Remember pipe" and choices(office) == ["five"]
-  answer_right(tab)
+  obey_voice(tab)
   expect next_card(tab) == "New word five" and choices(office) == ["Usual order"]
-  answer_right(tab)
+  obey_voice(tab)
   expect next_card(tab) == "" and sentence(tab) == "Five pipes"
   expect tab.is_visible("Store: big bucket")
 }
@@ -134,10 +127,10 @@ test "each worker's choice is their own, is saved, and can be changed or cleared
   tab.reload()
   expect choices(tab) == ["chain", "Usual order"]
 
-  go_to_yard(tab, "Jomar")
+  go_from_office_to_yard(tab, "Jomar")
   expect next_card(tab) == "New word chain" and play_to_card(tab) == "New word three"
   go_to_office(tab)
-  go_to_yard(tab, "Zaid")
+  go_from_office_to_yard(tab, "Zaid")
   expect next_card(tab) == "" and play_to_card(tab) == "New word three"
 }
 
