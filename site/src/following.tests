@@ -82,6 +82,23 @@ test "Mute opens the blanks from a tab that was following, and so does playing t
   expect voiced() == [written(follower)]
 }
 
+test "a step in My words doesn't stop a tab from following" {
+  follower = resume(about_to_hear_pipe())
+  tab = open_tab(follower.address())
+  follower.click("My words")
+  tab.click("Next")
+  tab.close()
+  follower.click("Look up pipe")
+  before = stored_record(follower)
+  follower.store(:local, "muted", "true")
+  wait(4s)
+  expect stored_record(follower) == before and follower.count(css(".cover")) == 26
+
+  // Opening a screen does.
+  follower.click("To the yard")
+  expect written(follower) == last_voiced()
+}
+
 table Screen | query: Str {
   drill      | "screen=drill&worker=jomar"
   words      | "screen=words&worker=jomar"

@@ -119,10 +119,10 @@ pub fn office_column(tab: BrowserTab, heading: Str) -> List<Text> {
   tab.texts(css("tbody tr > :nth-child({position + 1})"))
 }
 
-// Goes to the office, and reads its list.
+// Goes to the office, and reads its list without the pictures, some of which have a digit.
 pub fn hardest_words(tab: BrowserTab) -> List<Text> {
   go_to_office(tab)
-  tab.texts(css("ol li"))
+  tab.texts(css("ol li > :has(strong)"))
 }
 
 // This uses the keys, since a pointer in the yard needs a real browser, which is much slower.

@@ -47,6 +47,16 @@ test "two taps move a piece after Clear, though one in the yard had been picked 
   expect on_mat(tab) == "short pipe"
 }
 
+test "Escape lets go of a piece that the keys have lifted" {
+  tab = start()
+  tab.press_in("Store: long pipe", "enter")
+  expect tab.count(css(".held")) == 1
+  tab.press("escape")
+  expect tab.count(css(".held")) == 0
+  tab.press_in("on the mat", "enter")
+  expect on_mat(tab) == "" and tab.is_disabled("Check")
+}
+
 test "a touch that the browser cancels leaves the piece in the store" {
   tab = start()
   tab.finger_down("Store: long pipe", 40.0, 40.0)
@@ -99,6 +109,17 @@ test "with too few pipes and a stray chain, the number alone is marked, and reco
   tab.click("My words")
   expect tab.texts(css("[data-standing=mixed_up] strong")) == ["two"]
   expect tab.texts(css("[data-standing=mixed_up] small")) == ["Taken for “one”"]
+}
+
+test "six pipes for two mark the number alone, which is taken for no word" {
+  tab = resume(workers.facing(two_short_pipes, busy_yard))
+  carry_out(tab, Order { ..read_order(tab), count: 6 })
+  expect tab.texts(css(".missed")) == ["two"] and word_cards(tab) == "✓ I said two"
+
+  tab.click("My words")
+  expect tab.texts(css("[data-standing=mixed_up] :is(strong, small)")) == ["two", "Mixed up"]
+  tab.click("To the yard")
+  expect next_reminder(tab) == "Remember two"
 }
 
 test "a word that's wrong in every scene gets its hinted scene, though another is owed one too" {

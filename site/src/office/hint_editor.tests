@@ -1,7 +1,10 @@
 import test_tabs { BrowserTab, css, open_tab, role }
-import ../pages { enroll, go_to_office, open_sheet, start }
+import ../pages { enroll, go_to_office, open_hints, open_sheet, start }
+import ../rules/words { course }
 
 with test_tabs
+
+const starter_languages = ["Arabic", "Bengali", "Hindi", "Nepali", "Tagalog", "Urdu"]
 
 fn open_editor(tab: BrowserTab) {
   go_to_office(tab)
@@ -41,6 +44,20 @@ test "a worker whose language is removed still gets the picture" {
   tab.click("The drill")
   tab.click("Jomar")
   expect tab.count(css(".hint")) == 0 and tab.count(css(".coach [data-word=pipe]")) == 1
+}
+
+test "with every language removed, the page's own don't come back" {
+  tab = open_hints()
+  for language in starter_languages {
+    tab.click("Remove {language}")
+    tab.click(css("dialog .danger"))
+  }
+
+  tab.reload()
+  open_editor(tab)
+  expect tab.is_visible("Add a language to enter hints in it.")
+  tab.click("The drill")
+  expect tab.texts(css("option")) == ["Pictures only"]
 }
 
 test "a spreadsheet carries the hints to another device" {
@@ -148,4 +165,44 @@ test "a quoted comma, blank cells at the end and a short row are all read" {
   expect tab.value("ladder") == "échelle, escabeau" and tab.value("pipe") == "tuyau"
   tab.type("Language", "Spanish")
   expect tab.value("ladder") == "escalera" and tab.value("pipe") == ""
+}
+
+// The languages that the page didn't come with, each with its hint for "pipe".
+fn added_languages(tab: BrowserTab) -> List<Text> {
+  var added = List<Text>()
+  for language in tab.texts(css("option")) {
+    if starter_languages.has(language) { continue }
+    tab.type("Language", language)
+    added.push("{language}: {tab.value("pipe")}")
+  }
+
+  added
+}
+
+test "a blank heading is no language, and a word's last row wins" {
+  (text, summary, added): (Str, Str, List<Text>) = each(
+    ("word,\npipe,tuyau\n", "Read 0 hints.", []),
+    ("word,,French\npipe,x,tuyau\n", "Read 1 hint.", ["French: tuyau"]),
+    ("word,French\npipe,tuyau\npipe,tube\n", "Read 2 hints.", ["French: tube"]),
+  )
+
+  tab = open_hints()
+  open_sheet(tab, text.bytes)
+  expect tab.is_visible(summary) and added_languages(tab) == added
+}
+
+test "a last heading that doesn't show may have text under it only in a sheet of 29 rows" {
+  has_cabin = each(true, false)
+  rows = course
+    .map(word => word.text())
+    .filter(word => has_cabin or word != "cabin")
+    .map(word => if word == "pipe" { "pipe,tuyau,x\n" } else { "{word},,\n" })
+  tab = open_hints()
+  open_sheet(tab, "word,French,\u{200f}\n{rows.join("")}".bytes)
+  if has_cabin {
+    expect tab.is_visible("Read 1 hint.") and added_languages(tab) == ["French: tuyau"]
+  } else {
+    expect tab.has_text(css(".toast"), "No hints were read, since the row for “pipe”")
+    expect added_languages(tab).is_empty()
+  }
 }

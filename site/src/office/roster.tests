@@ -1,10 +1,12 @@
 import test_tabs { BrowserTab, css, open_tab }
 import ../drill/voice { Voice }
 import ../pages {
-  Silence, carry, enroll, finish_scenes, go_from_office_to_yard, go_to_office, office_column,
-  resume, start, store_record,
+  Silence, carry, enroll, finish_scenes, go_from_office_to_yard, go_to_office, hardest_words,
+  office_column, resume, start, store_record,
 }
-import ../rules/samples { ladder_yard, longest }
+import ../rules/judge { Mistake }
+import ../rules/samples { busy_yard, ladder_yard, longest, two_short_pipes }
+import ../rules/words { course }
 import ../rules/workers
 
 with test_tabs, Voice = Silence {}
@@ -44,6 +46,14 @@ test "the office sees each worker's figures, and the words that trip them" {
   expect office_column(tab, "Mixed up now") == ["bucket", ""]
   expect tab.texts(css("ol strong")) == ["bucket"]
   expect tab.texts(css("ol small")) == ["1 worker, 1 mistake"]
+}
+
+test "Hardest words stops at eight, and words that tie are in the course's order" {
+  missed = ["pipe", "bucket", "one", "two", "mixer", "behind", "short", "truck", "in front of"]
+  owed =
+    course.filter(word => missed.has(word.text())).map(word => Mistake { word, taken_for: none })
+  tab = resume(workers.reminded(two_short_pipes, busy_yard, owed))
+  expect hardest_words(tab) == missed[..8].map(word => "{word} 1 worker, 1 mistake")
 }
 
 test "a worker's language can be changed" {

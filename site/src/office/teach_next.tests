@@ -111,6 +111,13 @@ test "the list keeps its word while one that it needs is brought in" {
   expect choices(office) == ["Usual order"]
 }
 
+test "a landmark that comes before any place word is written with an arrow, and said without it" {
+  tab = start()
+  open_office().type(list, "mixer")
+  expect play_to_card(tab) == "New word mixer"
+  expect sentence(tab) == "Pipe → mixer" and last_voiced() == "Pipe, mixer"
+}
+
 test "each worker's choice is their own, is saved, and can be changed or cleared" {
   tab = resume_record(old_saves.before_teach_next)
   tab.click("Check")

@@ -1,7 +1,7 @@
 // A press that slips a little is a tap, unless it has dragged a piece somewhere.
-import test_tabs { BrowserTab, css }
+import test_tabs { BrowserTab, css, wait }
 import ../drill/voice { Voice }
-import ../pages { Silence, carry, resume }
+import ../pages { Silence, carry, on_mat, resume, start }
 import ../rules/samples { ladder_yard, longest }
 import ../rules/workers
 import ./layout { Point }
@@ -14,26 +14,30 @@ const patch = "in front of the scaffold"
 // A mouse at a desk, or a finger on a phone.
 data Player { tab: BrowserTab, is_finger: Bool }
 
-fn open_yard() -> Player {
-  tab = resume(workers.facing(longest, ladder_yard))
+fn open_yard() -> Player { player_at(resume(workers.facing(longest, ladder_yard))) }
+
+fn player_at(tab: BrowserTab) -> Player {
   is_finger = each(false, true)
   tab.resize(if is_finger { 390 } else { 1280 }, 800)
   Player { tab, is_finger }
 }
 
-// Presses at a point of the window, passes through each of these offsets from it, and lets go.
-fn Player.press(self, start: Point, offsets: [(F64, F64)]) {
+// Presses at a point of the window, passes through each of these offsets from it, and lets go after
+// any `rest`.
+fn Player.press(self, from: Point, offsets: [(F64, F64)], rest: Duration? = none) {
   stage = css(".stage")
   corner = @tab.bounding_box(stage)
-  (x, y) = ((start.x - corner.x).round(), (start.y - corner.y).round())
+  (x, y) = ((from.x - corner.x).round(), (from.y - corner.y).round())
   if @is_finger {
     @tab.finger_down(stage, x, y)
     for (across, down) in offsets { @tab.finger_move(stage, x + across, y + down) }
+    if rest is some(time) { wait(time) }
     @tab.finger_up()
   } else {
     @tab.point_at(stage, x, y)
     @tab.pointer_down()
     for (across, down) in offsets { @tab.point_at(stage, x + across, y + down) }
+    if rest is some(time) { wait(time) }
     @tab.pointer_up()
   }
 }
@@ -74,6 +78,14 @@ test "it does so on every patch, however narrow" {
     expect player.tab.attribute(place, "aria-description") == "short ladder, short ladder"
     player.tab.click("Clear")
   }
+}
+
+test "a press that rests for a second lifts one piece, and another lays it" {
+  player = player_at(start())
+  player.press(player.middle("Store: long pipe"), [], rest: 1s)
+  expect player.counts() == (1, 0)
+  player.press(player.middle("on the mat"), [], rest: 1s)
+  expect player.counts() == (0, 1) and on_mat(player.tab) == "long pipe"
 }
 
 test "a drag lays one piece and lifts none, and one that comes back to its pile does neither" {
