@@ -41,7 +41,7 @@ test "a second finger can't take over a drag, or end it" {
   var hand = dragging()
   hand.press_on(:store, Grip { ..pipe, piece: long_pipe }, 2, at(9.0), 0.0)
   hand.follow(2, at(90.0), at(90.0))
-  expect hand.release(2, :spot(:mat), 100.0) is none and hand.dragged_to == at(50.0)
+  expect hand.release(2, :spot(:mat), 100.0) is none and hand.drag()?.point == at(50.0)
   expect hand.release(1, :spot(behind_mixer), 100.0) == delivery
 }
 
@@ -57,8 +57,8 @@ test "a press that the browser cancels isn't a tap" {
   var hand = Hand()
   hand.press_on(:store, pipe, 1, at(0.0), 0.0)
   hand.follow(1, at(8.0), at(8.0))
-  hand.cancel(1, 900.0)
-  expect hand.held() is none and hand.dragged_to is none
+  hand.cancel(1)
+  expect hand.held() is none and hand.drag() is none
 }
 
 test "a finger that rests on an empty patch doesn't stop another from dragging" {

@@ -4,7 +4,7 @@ import ../art/pieces { PieceArt }
 import ../art/scenery { Ground, Skyline, Slab, Surroundings }
 import ../rules/round { Move, Round }
 import ../rules/words { Landmark }
-import ./hand { Hand }
+import ./hand { Drag, Hand }
 import ./heap
 import ./layout { Layout, Point }
 import ./places { Patch, Pile, Touch, spot_label }
@@ -20,7 +20,7 @@ pub view Yard(round: Round, is_tall: Bool, suggestion: Move?, on.move: Move) {
   }
 
   live held = @grasp.held()
-  live aim = if @grasp.dragged_to is some(point) { @plan.target_at(point) } else { none }
+  live aim = if @grasp.drag() is some(drag) { @plan.target_at(drag.point) } else { none }
 
   // Clear, or a move in another tab, can take away the piece that's held.
   task let_go_when_the_yard_changes {
@@ -57,8 +57,8 @@ pub view Yard(round: Round, is_tall: Bool, suggestion: Move?, on.move: Move) {
     on.pointerup={send(
       @grasp.release(event.id, @plan.target_at(point_of(event)), event.time_stamp)
     )}
-    on.pointercancel={@grasp.cancel(event.id, event.time_stamp)}
-    on.pointerleave={@grasp.cancel(event.id, event.time_stamp)}
+    on.pointercancel={@grasp.cancel(event.id)}
+    on.pointerleave={@grasp.cancel(event.id)}
     on.keydown.escape={@grasp.let_go()}
   >
     <Backdrop plan={@plan}/>
@@ -87,7 +87,7 @@ pub view Yard(round: Round, is_tall: Bool, suggestion: Move?, on.move: Move) {
       }
     }
     if suggestion is some(move) { <Pointer move={move} plan={@plan}/> }
-    if @grasp.dragged_to is some(point) and @held is some(grip) {
+    if @grasp.drag() is some(Drag { grip, point }) {
       <g
         class="dragged"
         transform="translate({point.x} {point.y + heap.slot_of(grip.piece).height / 2.0})"

@@ -13,14 +13,22 @@ pub fn by_keys(edit hand: Hand, move: Move, index: Int, under: Grip?) -> List<Mo
   made([first, second])
 }
 
-// A press at `start` that passes through `path`, and is let go after this many milliseconds.
-pub data Stroke { start: Point, path: List<Point>, duration: F64, ends_in_click: Bool }
+// A press at `start` that passes through `path`, and is let go after this many milliseconds. Its
+// limits below are written out, so that a slip in the hand's own can't change them too.
+pub data Stroke {
+  pointer: Int,
+  start: Point,
+  path: List<Point>,
+  duration: F64,
+  ends_in_click: Bool,
+}
 
 // It stays within 12 pixels. The browser may send no click if it has slipped or rested.
 spec fn Stroke.is_tap(self) -> Bool {
-  @path.all(point => @is_near(point))
-    and (@ends_in_click or @duration >= 300.0 or @path.any(point => @is_slip(point)))
+  @path.all(point => @is_near(point)) and (@ends_in_click or @duration >= 300.0 or @slips())
 }
+
+spec fn Stroke.slips(self) -> Bool { @path.any(point => @is_slip(point)) }
 
 spec fn Stroke.is_near(self, point: Point) -> Bool {
   (across, down) = (point.x - @start.x, point.y - @start.y)
@@ -40,8 +48,12 @@ pub fn by_taps(
   second: Stroke,
 ) -> List<Move> {
   proved require hand.is_free() and move.from != move.to
-  proved require if under is some(grip) { grip.from == move.to }
   proved require first.is_tap() and second.is_tap()
+
+  // A tap that slips also drags the piece under it, so letting go would fetch that piece if it were
+  // from another place. The page only gives a patch its own. A steady tap drags nothing.
+  proved require if second.slips() and under is some(grip) { grip.from == move.to }
+
   claim result == [move] and hand.is_free()
 
   (a, b) = tap_at(edit hand, target_of(move.from), grip_for(move, index), first)
@@ -50,34 +62,32 @@ pub fn by_taps(
 }
 
 fn tap_at(edit hand: Hand, target: Target, grip: Grip?, stroke: Stroke) -> (Move?, Move?) {
-  proved require hand.press is none and stroke.is_tap()
-  proved require if grip is some(pressed) { target == target_of(pressed.from) }
+  proved require hand.gesture.press() is none and stroke.is_tap()
+  proved require if stroke.slips() and grip is some(pressed) { target == target_of(pressed.from) }
 
   // It lays the piece that was lifted, just once, or else lifts its own.
   spec laid = if old hand.chosen is some(chosen) { move_of(chosen, target) } else { none }
   claim result == (laid, none) or result == (none, laid)
   claim hand.chosen == if laid is none and old hand.chosen != grip { grip } else { none }
-  claim hand.press is none and hand.dragged_to is none
+  claim hand.gesture.press() is none
 
-  hand.press_on(target, grip, 1, stroke.start, 0.0)
+  hand.press_on(target, grip, stroke.pointer, stroke.start, 0.0)
   for at, point in stroke.path {
     invariant hand.chosen == old hand.chosen
-    invariant hand.press is some(press)
-      and identical(press, Press {
-        target,
-        grip,
-        pointer: 1,
-        start: stroke.start,
-        time: 0.0,
-        has_slipped: stroke.path[..at].any(it => stroke.is_slip(it)),
-      })
-      and hand.ignores_click == (press.has_slipped and grip is not none)
-    invariant hand.ignores_click == (hand.dragged_to is not none)
+    invariant identical(
+      hand.gesture.press(),
+      some(Press { target, grip, pointer: stroke.pointer, start: stroke.start, time: 0.0 }),
+    )
+    invariant if stroke.path[..at].any(it => stroke.is_slip(it)) {
+      hand.gesture is :slipped(_, _)
+    } else {
+      hand.gesture is :steady(_)
+    }
 
-    hand.follow(1, point, point)
+    hand.follow(stroke.pointer, point, point)
   }
 
-  lift = hand.release(1, target, stroke.duration)
+  lift = hand.release(stroke.pointer, target, stroke.duration)
   (lift, if stroke.ends_in_click { hand.tap(target, grip, true) } else { none })
 }
 
@@ -102,9 +112,7 @@ pub fn by_dragging(
 }
 
 // Nothing is chosen, and no finger is down.
-pub spec fn Hand.is_free(self) -> Bool {
-  @chosen is none and @press is none and @dragged_to is none
-}
+pub spec fn Hand.is_free(self) -> Bool { @chosen is none and @gesture.press() is none }
 
 fn grip_for(move: Move, index: Int) -> Grip { Grip { piece: move.piece, from: move.from, index } }
 
