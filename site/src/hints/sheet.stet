@@ -36,7 +36,8 @@ pub fn merge(edit book: Phrasebook, text: Str) -> Merged {
   rows = csv.rows(text, csv.guess_separator(text)) catch _ { fail NotAHintSheet {} }
   header = rows.first() else fail NotAHintSheet {}
   if header.size < 2 or unicode.name_key(header[0]) != "word" { fail NotAHintSheet {} }
-  if first_shifted_word(header, rows[1..]) is some(word) { fail ShiftedRow { word } }
+  columns = columns_of(header, rows.size - 1)
+  if first_shifted_word(rows[1..], columns.size) is some(word) { fail ShiftedRow { word } }
 
   var merged = Merged {}
   for row in rows[1..] {
@@ -46,9 +47,10 @@ pub fn merge(edit book: Phrasebook, text: Str) -> Merged {
       continue
     }
 
-    for column in 1..min(header.size, row.size) {
-      (name, hint) = (csv.unescape_formula(header[column]), csv.unescape_formula(row[column]))
-      if names.is_blank(name) or unicode.trim(hint).is_empty() { continue }
+    for at in 0..min(columns.size, row.size - 1) {
+      name = columns[at] else continue
+      hint = csv.unescape_formula(row[at + 1])
+      if not is_filled(hint) { continue }
       language = book.add_language(name)
       book.set_hint(language, word, hint)
       merged.hint_count += 1
@@ -62,17 +64,36 @@ fn english_of(row: [Text]) -> Text { unicode.name_key(row.first() else "") }
 
 fn find_word(english: Str) -> Word? { course.first_where(word => word.text() == english) }
 
-fn first_shifted_word(header: [Text], rows: [List<Text>]) -> Word? {
-  // The page's own sheets have every word, and may have a saved language whose name doesn't show.
-  has_every_word = rows.size == course.size
-  last = try header.find_last_where(name => {
-    not names.is_blank(name) or (has_every_word and not unicode.trim(name).is_empty())
-  })
+// A cell that has just a direction mark, say, is filled but doesn't show. Any filled cell can be a
+// hint, as it can in the hint editor. It takes one that shows to name a language or refuse a sheet.
+fn is_filled(cell: Str) -> Bool { not unicode.trim(cell).is_empty() }
 
-  // With no language at all, no hint can go to the wrong one.
-  if last == 0 { return none }
+fn shows(cell: Str) -> Bool { not names.is_blank(cell) }
+
+// The columns that follow the words, up to the last that's headed, and each one's language. A
+// column with none is passed over, and whatever is under it does no harm.
+fn columns_of(header: [Text], row_count: Int) -> List<Text?> {
+  // The page once let a language have a name that doesn't show, and its sheets still have to open.
+  // They have a row for each word, so any sheet of that length is given the benefit of the doubt.
+  may_be_saved_here = row_count == course.size
+  headings = header[1..]
+  last = headings.find_last_where(it => shows(it) or (may_be_saved_here and is_filled(it)))
+    else return []
+  headings[..=last].map(heading => language_of(heading))
+}
+
+fn language_of(heading: Str) -> Text? {
+  name = csv.unescape_formula(heading)
+  if shows(name) { name } else { none }
+}
+
+// The first of the drill's words whose row has text to the right of the columns.
+fn first_shifted_word(rows: [List<Text>], column_count: Size) -> Word? {
+  // With no columns, no hint can go to the wrong language.
+  if column_count == 0 { return none }
+  width = 1 + column_count
   rows
-    .filter(row => row.size > last and row[last + 1..].any(cell => not names.is_blank(cell)))
+    .filter(row => row.size > width and row[width..].any(cell => shows(cell)))
     .filter_map(row => find_word(english_of(row)))
     .first()
 }

@@ -51,6 +51,12 @@ test "a saved sheet that's been edited by hand is refused for a shifted row too"
   expect replacements(starter(), text) fails ShiftedRow { word: :thing(:ladder) }
 }
 
+test "a cell that doesn't show is a hint under a language, and refuses no sheet past the last" {
+  var book = Phrasebook()
+  expect merge(edit book, "word,French\npipe,\u{200f},\u{200f}\n").hint_count == 1
+  expect book.hint("French", :thing(:pipe)) == "\u{200f}"
+}
+
 // A cell as it's typed in a comma-separated file, and the hints that it makes.
 table Cell | typed: Str | hints: List<Text> {
   empty    | ""         | [""]
