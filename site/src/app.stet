@@ -7,8 +7,8 @@ import ./crew { Worker }
 import ./drill/drill { Drill }
 import ./drill/voice { BrowserVoice, Voice }
 import ./gate { Gate }
+import ./listening
 import ./office/office { Office }
-import ./rules/learner { Step }
 import ./rules/words { scored_words }
 import ./word_list { WordList }
 
@@ -50,12 +50,6 @@ view Page() {
 view WorkerBar(worker: Worker) {
   live learned = worker.learner.progress.learned_count()
 
-  // Mute opens the blanks even if it's pressed in a tab that was only following.
-  fn toggle_mute() {
-    voice.toggle_mute()
-    if has_muted_blanks(worker) { crew.play(worker.id, :lose_sound) }
-  }
-
   <a class="name" href="?screen=gate" aria-label="Change worker">
     <Icon name={icons.users}/><bdi>{worker.name}</bdi>
   </a>
@@ -66,42 +60,27 @@ view WorkerBar(worker: Worker) {
     <span class="sr-only">" known by ear"</span>
   </span>
   <a href="?screen=words&worker={worker.id}"><Icon name={icons.building}/>"My words"</a>
-  <button class="plain" aria-label="Mute" aria-pressed={voice.is_muted} on.click={toggle_mute()}>
+  <button
+    class="plain"
+    aria-label="Mute"
+    aria-pressed={voice.is_muted}
+    on.click={listening.toggle_mute(worker)}
+  >
     <Icon name={if voice.is_muted { icons.volume_x } else { icons.volume_2 }}/>
   </button>
 }
 
-fn has_muted_blanks(worker: Worker) -> Bool {
-  voice.is_muted and not worker.learner.round.blanks.is_empty()
-}
-
 // Give this a key that changes with the screen and the worker.
 view WorkerScreen(screen: Screen, worker: Worker) {
-  // The scene that this tab was opened on, or has last taken a step in. Any other was dealt by
-  // another tab, and this one mustn't say it or change it unasked.
-  var own_scene = worker.learner.scene_number
-  live is_following = worker.learner.scene_number != @own_scene
-
-  fn play(step: Step) {
-    crew.play(worker.id, step)
-    if crew.find(worker.id) is some(played) { @own_scene = played.learner.scene_number }
-  }
-
-  // This covers a scene that's dealt or resumed while muted, and muting in another tab.
-  task open_blanks_when_muted {
-    run while not @is_following and has_muted_blanks(worker)
-    restart on worker.learner.scene_number
-
-    play(:lose_sound)
-  }
+  live seat = listening.seat(worker)
 
   if screen == :drill {
     <Drill
       key={worker.learner.scene_number}
       learner={worker.learner}
       language={worker.language}
-      is_following={@is_following}
-      on.step={play(value)}
+      is_following={@seat.is_following}
+      on.step={@seat.play_in_drill(value)}
     />
   } else {
     <WordList worker={worker}/>
