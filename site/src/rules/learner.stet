@@ -10,6 +10,7 @@ part proofs/choices
 part proofs/credit
 part proofs/ears
 part proofs/hedges
+part proofs/runs
 part proofs/turns
 
 pub type Learner {

@@ -2,46 +2,7 @@
 // record then says, and not by the round's own account of which words can earn.
 part of learner
 
-// The page doesn't call these two. They let a claim speak of the learner that some steps lead to.
-pub fn Learner.after(self, step: Step) -> Learner {
-  var next = self
-  next.apply(step)
-  next
-}
-
-pub fn Learner.after_all(self, steps: [Step]) -> Learner {
-  claim every word: Word {
-    stays_barred(self, result, word) and stays_open(self, steps, result, word)
-  }
-
-  claim every word: Word {
-    stays_unheard(self, steps, result, word) and stays_blank(self, steps, result, word)
-  }
-
-  claim stays_on_its_way(self, steps, result)
-
-  var later = self
-  for at, step in steps {
-    invariant later.scene_number >= @scene_number
-
-    // No step lets a word earn again, and only a check or a look stops it from earning.
-    invariant every word: Word { stays_barred(self, later, word) }
-    invariant every word: Word { stays_open(self, steps[..at], later, word) }
-
-    // No step brings a blank back, and before a check, only a step that opens one takes it away.
-    invariant every word: Word { stays_unheard(self, steps[..at], later, word) }
-    invariant every word: Word { stays_blank(self, steps[..at], later, word) }
-
-    // No step takes a mistake back, and without one, each new scene brings a chosen word nearer.
-    invariant every word: Word { later.misses(word) >= @misses(word) }
-    invariant stays_on_its_way(self, steps[..at], later)
-
-    later.apply(step)
-  }
-
-  later
-}
-
+// These two are what `after_all` keeps track of.
 spec fn stays_barred(worker: Learner, later: Learner, word: Word) -> Bool {
   if later.scene_number == worker.scene_number and not worker.round.can_earn(word) {
     later.credits(word) == worker.credits(word) and not later.round.can_earn(word)
