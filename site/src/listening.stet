@@ -11,8 +11,8 @@ pub fn toggle_mute(worker: Worker) {
 
 // One tab's part in a worker's play. Make a new one whenever their drill or My words is opened.
 pub helper seat(worker: Worker) {
-  // The scene that the screen was opened on, or that its drill last took a step in. My words and the
-  // top bar save their steps through `crew.play`, so those leave this as it is.
+  // The scene that the screen was opened on, or that its drill last took a step in. My words and
+  // the top bar save their steps through `crew.play`, so those leave this as it is.
   var own_scene = worker.learner.scene_number
 
   // Any other scene was dealt by another tab, and this one mustn't say it or change it unasked.
