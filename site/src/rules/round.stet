@@ -8,6 +8,8 @@ import ./progress { Progress, Record, Review }
 import ./scene { Piece, Placed, Scene, Spot }
 import ./words { Word }
 
+part proofs/checks
+
 pub type Purpose = new_word | hinted_review | review | practice
 
 pub type Round {
@@ -180,111 +182,30 @@ pub fn Round.open_blanks(edit self) { @blanks = [] }
 
 pub fn Round.note_spoken(edit self) { @is_spoken = true }
 
-// Judges the arrangement, and writes what it shows in the learner's progress.
+// Judges the arrangement, and writes what it shows in the learner's progress. The named claims
+// are spelled out in proofs/checks.stet.
 pub fn Round.check(edit self, edit progress: Progress) {
-  spec is_right = judge.accepts(old @instruction(), old @arrangement)
-  claim @is_done == (old @is_done or is_right)
-
-  // A word gains credit exactly when a right answer earns it, and then just once.
-  claim every word: Word {
-    progress.record(word).credits
-      == (old progress).record(word).credits
-        + Int(is_right and not old @is_done and progress.has_met(word) and (old self).earns(word))
-  }
-
-  // No credit is ever given for a word that couldn't have been got wrong.
-  claim every word: Word {
-    if progress.record(word).credits != (old progress).record(word).credits {
-      any decoy: Word { @scene().is_decoy(@instruction(), word, decoy) }
-    }
-  }
-
-  // No word both gains credit and has a mistake counted.
-  claim every word: Word {
-    (before, after) = ((old progress).record(word), progress.record(word))
-    after.credits == before.credits or after.misses == before.misses
-  }
-
-  // A word that gains credit gains an ear credit too if it's still a blank and has been spoken.
-  // A mistake takes them all.
-  claim every word: Word {
-    (before, after) = ((old progress).record(word), progress.record(word))
-    after.ear_credits
-      == if after.misses == before.misses {
-        before.ear_credits
-          + Int(after.credits > before.credits and (old @blanks).has(word) and old @is_spoken)
-      } else {
-        0
-      }
-  }
-
-  // It marks what the judge finds, and keeps a list of every word that's been marked in the round.
-  claim if not old @is_done {
-    if is_right and old @missed.is_empty() {
-      @mistakes == judge.hedges(@instruction(), @arrangement)
-    } else {
-      @mistakes == judge.mistakes(@instruction(), @arrangement)
-    }
-  }
-
-  claim if not old @is_done {
-    every word: Word {
-      @missed.has(word) == ((old @missed).has(word) or @marks(word))
-    }
-  }
-
+  // The round.
+  spec is_first = (old self).holds_first_answer()
+  claim @exercise == old @exercise and @arrangement == old @arrangement
+  claim @is_done == (old @is_done or (old self).holds_right_answer())
+  claim old @is_done or (marks_as_judged(old self, self) and lists_marked_words(old self, self))
   claim @is_done or @arrangement.is_empty() or not @missed.is_empty()
-
-  // It records each word that it's the first to mark.
-  claim if not old @is_done {
-    every mistake in @mistakes {
-      if (old progress).has_met(mistake.word) and not (old @missed).has(mistake.word) {
-        adds_mistake((old progress).record(mistake.word), progress.record(mistake.word), mistake)
-      }
-    }
-  }
-
-  // A refusal changes no other word's record, except that a first one ends the scene's own hint.
-  spec is_first = not old @is_done and old @missed.is_empty() and not old @arrangement.is_empty()
-  claim every word: Word {
-    (before, after) = ((old progress).record(word), progress.record(word))
-    if not is_right and (not @marks(word) or (old @missed).has(word)) {
-      if is_first and word == @exercise.focus and before.review is some(review) {
-        after == Record { ..before, review: Review { ..review, shows_hint: false } }
-      } else {
-        after == before
-      }
-    }
-  }
-
-  // A first answer opens every blank, and an empty yard isn't an answer.
   claim if old @arrangement.is_empty() and old @missed.is_empty() { @missed.is_empty() }
   claim if is_first { @blanks.is_empty() } else { @blanks == old @blanks }
 
-  // A right answer moves on the scene's own word, if it's the first and doesn't mark that word.
-  claim every word: Word {
-    (before, after) = ((old progress).record(word), progress.record(word))
-    if is_right and after.misses == before.misses {
-      if not is_first or word != @exercise.focus {
-        after.review == before.review
-      } else if after.credits > before.credits {
-        after.review is none
-      } else {
-        after.review == before.review.map(review => Review { ..review, shows_hint: false })
-      }
-    }
-  }
+  // Credit.
+  claim credits_what_is_earned(old self, old progress, progress)
+  claim credit_needs_a_decoy(old self, old progress, progress)
+  claim never_credits_a_mistake(old progress, progress)
+  claim counts_ear_credits(old self, old progress, progress)
 
-  // A word that isn't newly marked has no mistake counted, and its streak gains what its credits
-  // do.
-  claim every word: Word {
-    (before, after) = ((old progress).record(word), progress.record(word))
-    if old @is_done or not @marks(word) or (old @missed).has(word) {
-      after.misses == before.misses
-        and after.streak == before.streak + after.credits - before.credits
-    }
-  }
+  // Mistakes, and the scenes that they're owed.
+  claim old @is_done or records_new_mistakes(old self, self, old progress, progress)
+  claim spares_other_words(old self, self, old progress, progress)
+  claim moves_reviews_on(is_first, old @exercise.focus, old progress, progress)
 
+  // The words that have been met.
   claim every word: Word { progress.has_met(word) == (old progress).has_met(word) }
   claim if (old progress).is_teachable() { progress.is_teachable() }
 
@@ -306,6 +227,7 @@ pub fn Round.check(edit self, edit progress: Progress) {
 
   // The credit comes first, as none can be earned once a mistake has been noted.
   if is_accepted { @finish(edit progress) }
+  prove counts_ear_credits(old self, old progress, progress)
   if is_first_answer and not @marks(@exercise.focus) {
     progress.advance_review(@exercise.focus, is_accepted and @earned.has(@exercise.focus))
   }
@@ -340,16 +262,6 @@ fn Round.finish(edit self, edit progress: Progress) {
   @earned_by_ear = @earned.filter(word => @is_spoken and @blanks.has(word))
   @is_done = true
   progress.credit(@earned, by_ear: @earned_by_ear)
-}
-
-// A mistake is counted, ends the word's streak, takes its ear credits, and has it owed a scene with
-// its hint and decoy.
-pub spec fn adds_mistake(before: Record, after: Record, mistake: Mistake) -> Bool {
-  after.misses == before.misses + 1
-    and after.credits == before.credits
-    and after.streak == 0
-    and after.ear_credits == 0
-    and after.review == Review { taken_for: mistake.taken_for, shows_hint: true }
 }
 
 // Getting the same word wrong again in one round isn't a second mistake.
