@@ -17,8 +17,6 @@ spec fn stays_open(worker: Learner, steps: [Step], later: Learner, word: Word) -
   }
 }
 
-spec fn Learner.credits(self, word: Word) -> Int { @progress.record(word).credits }
-
 // Whether the word has had no more credit by the end of these steps, if they stay in the scene.
 spec fn Learner.earns_nothing(self, word: Word, steps: [Step]) -> Bool {
   later = @after_all(steps)

@@ -51,6 +51,20 @@ pub proof fn a_hedge_is_recorded(worker: Learner, word: Word) {
   prove found.count(it => it.word == word)
     == Int(said.has(word) and right.any(placed => word_for(placed.spot, word) != word))
   prove checked.round.marks(word) == is_hedged
+  if is_hedged {
+    prove checked.round.mistakes == found
+    prove every mistake in checked.round.mistakes {
+      if mistake.word == word {
+        mistake.taken_for is some(decoy)
+          and decoy != word
+          and right.any(placed => word_for(placed.spot, word) == decoy)
+      }
+    }
+
+    prove checked.round.mistakes.any(
+      it => it.word == word and round.adds_mistake(before, after, it)
+    )
+  }
 }
 
 // What would be said in place of `word` to name this spot.
