@@ -20,14 +20,14 @@ type Screen = gate | drill | words | office
 
 view Page() {
   live screen = Screen.from_name(router.query("screen") else "") else :gate
-  live learner = crew.find(router.query("worker") else "")
+  live worker = crew.find(router.query("worker") else "")
 
   <div class="app light">
     <header>
       <a class="brand" href="?screen=gate" aria-label="Site Words by Doing">
         <Icon name={icons.hard_hat}/><span>"Site Words by Doing"</span>
       </a>
-      if @learner is some(found) {
+      if @worker is some(found) {
         <WorkerBar worker={found}/>
       } else if @screen == :office {
         <a href="?screen=gate"><Icon name={icons.users}/>"The drill"</a>
@@ -35,7 +35,7 @@ view Page() {
         <a href="?screen=office"><Icon name={icons.clipboard_list}/>"Office"</a>
       }
     </header>
-    match (@screen, @learner) {
+    match (@screen, @worker) {
       (:drill | :words, some(found)) => <WorkerScreen
         key="{@screen.name} {found.id}"
         screen={@screen}

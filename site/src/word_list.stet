@@ -8,8 +8,8 @@ import ./rules/progress { Progress, ear_credits_to_know, streak_to_learn }
 import ./rules/words { Kind, Word, course, scored_words }
 
 pub view WordList(worker: Worker) {
-  live history = worker.learner.progress
-  live learned = @history.learned_count()
+  live progress = worker.learner.progress
+  live learned = @progress.learned_count()
 
   <main class="word-list">
     <aside>
@@ -19,7 +19,7 @@ pub view WordList(worker: Worker) {
         <p class="total">"{@learned} of {scored_words.size} words learned"</p>
         <p class="total by-ear">
           <Icon name={icons.ear}/>
-          "{@history.known_by_ear_count()} of {scored_words.size} known by ear"
+          "{@progress.known_by_ear_count()} of {scored_words.size} known by ear"
         </p>
         <p class="muted">
           "Get a word right {streak_to_learn} times in a row, with no help, to build a floor."
@@ -53,7 +53,7 @@ pub view WordList(worker: Worker) {
             for word in course if word.kind() == kind key word.text() {
               <Tile
                 word={word}
-                history={@history}
+                progress={@progress}
                 language={worker.language}
                 is_covered={worker.learner.covers(word)}
                 on.look_up={crew.play(worker.id, :explain(word))}
@@ -68,9 +68,9 @@ pub view WordList(worker: Worker) {
 
 // A word stays hidden until the drill brings it in. The tabindex lets a tile take the focus when
 // its cover goes.
-view Tile(word: Word, history: Progress, language: Str, is_covered: Bool, on.look_up) {
-  <li data-standing={history.standing(word).name} tabindex="-1">
-    if history.has_met(word) {
+view Tile(word: Word, progress: Progress, language: Str, is_covered: Bool, on.look_up) {
+  <li data-standing={progress.standing(word).name} tabindex="-1">
+    if progress.has_met(word) {
       if is_covered {
         <button class="cover" aria-label="Look up {word.text()}" on.click={on.look_up()}>
           <Icon name={icons.eye}/>
@@ -82,24 +82,24 @@ view Tile(word: Word, history: Progress, language: Str, is_covered: Bool, on.loo
       if not is_covered and crew.hints.hint(language, word) is some(hint) {
         <bdi class="hint">{hint}</bdi>
       }
-      <small>{status_of(word, history)}</small>
-      if history.standing(word) == :learned {
-        shown = min(history.record(word).ear_credits, ear_credits_to_know)
-        <span class="ear-credits" class.known={history.knows_by_ear(word)}>
+      <small>{status_of(word, progress)}</small>
+      if progress.standing(word) == :learned {
+        shown = min(progress.record(word).ear_credits, ear_credits_to_know)
+        <span class="ear-credits" class.known={progress.knows_by_ear(word)}>
           <Icon name={icons.ear}/>"{shown} of {ear_credits_to_know}"
           <span class="sr-only">" by ear"</span>
         </span>
       }
     } else {
       <Icon name={icons.lock}/>
-      <small class="sr-only">{status_of(word, history)}</small>
+      <small class="sr-only">{status_of(word, progress)}</small>
     }
   </li>
 }
 
-fn status_of(word: Word, history: Progress) -> Text {
-  record = history.record(word)
-  match history.standing(word) {
+fn status_of(word: Word, progress: Progress) -> Text {
+  record = progress.record(word)
+  match progress.standing(word) {
     :unmet => "Not met yet"
     :met => "Not scored"
     :mixed_up => if record.review?.taken_for is some(decoy) {

@@ -6,11 +6,11 @@ import ../rules/words { Word, scored_words }
 pub data HardWord { word: Word, workers: Int, mistakes: Int }
 
 // The words that have been misunderstood, starting with the one that tripped the most workers.
-pub fn hard_words(histories: [Progress]) -> List<HardWord> {
+pub fn hard_words(crew_progress: [Progress]) -> List<HardWord> {
   tallies = scored_words.map(word => HardWord {
     word,
-    workers: histories.count(history => history.record(word).misses > 0),
-    mistakes: histories.sum(history => history.record(word).misses),
+    workers: crew_progress.count(progress => progress.record(word).misses > 0),
+    mistakes: crew_progress.sum(progress => progress.record(word).misses),
   })
 
   tallies.filter(tally => tally.mistakes > 0).sorted_by(tally => (-tally.workers, -tally.mistakes))

@@ -1,19 +1,19 @@
 import ../rules/judge { Mistake }
 
 fn having_missed(words: [Word]) -> Progress {
-  var history = Progress()
+  var progress = Progress()
   for word in words {
-    history.meet(word)
-    history.miss(Mistake { word, taken_for: none })
+    progress.meet(word)
+    progress.miss(Mistake { word, taken_for: none })
   }
 
-  history
+  progress
 }
 
 test "a word that trips two workers ranks above one that trips a single worker often" {
   (pipe, under) = (Word.thing(:pipe), Word.relation(:under))
-  histories = [having_missed([pipe, pipe, pipe, under]), having_missed([under]), Progress()]
-  expect hard_words(histories) == [
+  crew_progress = [having_missed([pipe, pipe, pipe, under]), having_missed([under]), Progress()]
+  expect hard_words(crew_progress) == [
     HardWord { word: under, workers: 2, mistakes: 2 },
     HardWord { word: pipe, workers: 1, mistakes: 3 },
   ]

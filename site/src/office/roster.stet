@@ -24,15 +24,15 @@ data Row {
 pub Row is fields.Fields
 
 fn row_for(worker: Worker) -> Row {
-  history = worker.learner.progress
+  progress = worker.learner.progress
   Row {
     id: worker.id,
     name: worker.name,
     language: worker.language,
     scenes: worker.learner.scenes_done(),
-    learned: history.learned_count(),
-    known_by_ear: history.known_by_ear_count(),
-    mixed_up: history.words_that_are(:mixed_up).map(word => word.text()).join(", "),
+    learned: progress.learned_count(),
+    known_by_ear: progress.known_by_ear_count(),
+    mixed_up: progress.words_that_are(:mixed_up).map(word => word.text()).join(", "),
     is_listening: worker.learner.is_listening,
   }
 }

@@ -17,6 +17,7 @@ part proofs/turns
 pub type Learner {
   pub readonly progress: Progress,
   pub readonly round: Round,
+  // Which round this is. Saved records have it under this name.
   pub readonly scene_number: Int = 1,
   pub readonly is_listening: Bool = true,
   // The word that the office wants taught next.

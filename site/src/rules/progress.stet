@@ -12,8 +12,8 @@ pub const ear_credits_to_know = 3
 // No new word comes while this many are still being learned.
 const most_in_hand = 5
 
-// A misunderstood word gets two scenes of its own, even if it's learned meanwhile. The first shows
-// its hint, and the second doesn't.
+// A misunderstood word is owed scenes of its own until it earns credit in one, even if it's learned
+// meanwhile. They show its hint until a first answer there doesn't blame it, and then they don't.
 pub data Review { taken_for: Word?, shows_hint: Bool }
 
 // `streak` and `ear_credits` count from the word's last mistake.

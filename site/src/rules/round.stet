@@ -12,6 +12,8 @@ part proofs/checks
 
 pub type Purpose = new_word | hinted_review | review | practice
 
+// This is what README.md, most comments and names such as `scene_number` call a scene: all that
+// happens from one instruction to the next. The type `Scene` is only its piles and landmarks.
 pub type Round {
   pub readonly exercise: Exercise,
   pub readonly purpose: Purpose,

@@ -27,7 +27,8 @@ pub type Spot = mat | by(landmark: Landmark, patch: Patch)
 
 pub data Placed { piece: Piece, spot: Spot }
 
-// The store has a pile of each piece in `stock`.
+// Just the setting: the store has a pile of each piece in `stock`, and the yard has the landmarks.
+// README.md and most comments mean more by "a scene", which is a whole `Round`.
 pub data Scene { stock: List<Piece>, landmarks: List<Landmark> }
 
 // The drawing has room for four piles, and a bay each for two landmarks.

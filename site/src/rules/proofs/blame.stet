@@ -15,18 +15,21 @@ pub proof fn a_misheard_word_is_named(
   decoy: Word,
   arrangement: [Placed],
 ) {
-  spec heard = instruction.swap_in(decoy)
+  spec understood = instruction.swap_in(decoy)
 
   require instruction.has(word) and word.can_be_taken_for(decoy)
-  require accepts(heard, arrangement) and arrangement.all(placed => is_right(heard, placed))
+  require accepts(understood, arrangement)
+    and arrangement.all(placed => is_right(understood, placed))
 
   claim mistakes(instruction, arrangement) == [Mistake { word, taken_for: decoy }]
 
-  prove every placed in arrangement { placed.piece.fits(heard) and placed.spot.fits(heard) } by {
-    fits_by_words(heard, placed)
+  prove every placed in arrangement {
+    placed.piece.fits(understood) and placed.spot.fits(understood)
+  } by {
+    fits_by_words(understood, placed)
   }
 
-  prove is_enough(heard, arrangement.size)
+  prove is_enough(understood, arrangement.size)
   prove every placed in arrangement { agrees(placed, decoy) }
   if word is :relation(_) | :landmark(_) {
     prove arrangement.all(
